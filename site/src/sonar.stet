@@ -1,0 +1,79 @@
+// What happens in the real water: a fan of beams goes out, and their echoes are timed.
+import ./profile { Profile }
+import ./ray { Launch, Ray, ShipX, step_time }
+import ./seabed { Seabed }
+
+pub const beam_count = 61
+pub const middle_beam = 30
+
+// Beams are counted from the left.
+pub type Beam = Int where 0 <= it < beam_count
+
+// The truth, which a surveyor only learns of through echoes.
+pub data Sea { water: Profile, seabed: Seabed = Seabed {} }
+
+// An echo's time is that of the way down, in microseconds. The way back takes as long again.
+pub type Echo = heard(time: Int) | turned_back | out_of_range
+
+// All that the ship knows about one beam.
+pub data Reading { launch: Launch, echo: Echo }
+
+// A beam's angle from the vertical, in radians. As in a real multibeam sonar, the angles are chosen
+// to space the soundings evenly, here at a tenth of the depth.
+pub fn angle(beam: Beam) -> F64 { (F64(beam - middle_beam) / 10.0).atan() }
+
+// A probe on the hull measures the speed at the surface, so the ship knows each launch exactly.
+pub fn launch(water: Profile, ship_x: ShipX, beam: Beam) -> Launch {
+  Launch { ship_x, slowness: angle(beam).sin() / water.speed_at(0.0) }
+}
+
+pub fn read_beam(sea: Sea, ship_x: ShipX, beam: Beam) -> Reading {
+  aimed = launch(sea.water, ship_x, beam)
+  Reading { launch: aimed, echo: listen(ray.trace(sea.water, aimed), sea.seabed) }
+}
+
+pub fn ping(sea: Sea, ship_x: ShipX) -> List<Reading> {
+  claim result.size == beam_count
+  claim every beam: Beam { identical(result[beam], read_beam(sea, ship_x, beam)) }
+
+  List.filled_by(beam_count, beam => read_beam(sea, ship_x, beam))
+}
+
+// Whether the ray passes from the water into the seabed in the microsecond that ends at this time.
+pub spec fn strikes(path: Ray, seabed: Seabed, time: Int) -> Bool {
+  1 <= time <= path.duration()
+    and seabed.covers(path.at(time))
+    and not seabed.covers(path.at(time - 1))
+}
+
+pub fn listen(path: Ray, seabed: Seabed) -> Echo {
+  claim if result is :heard(time) { strikes(path, seabed, time) }
+
+  // A beam that reaches the seabed is never lost, unless the ship is aground.
+  claim if not seabed.covers(path.points[0]) and path.points.any(point => seabed.covers(point)) {
+    result is :heard(_)
+  }
+
+  match path.points.find_where(point => seabed.covers(point)) {
+    some(step) if step > 0 => :heard(time_of_strike(path, seabed, step))
+    else => if path.turns_back() { :turned_back } else { :out_of_range }
+  }
+}
+
+// Halves the step in which the ray reaches the seabed, until one microsecond is left.
+fn time_of_strike(path: Ray, seabed: Seabed, step: Int) -> Int {
+  require 1 <= step < path.points.size
+  proved require seabed.covers(path.points[step]) and not seabed.covers(path.points[step - 1])
+  claim strikes(path, seabed, result)
+
+  var early = (step - 1) * step_time, late = step * step_time
+  while late - early > 1 {
+    invariant 0 <= early < late <= path.duration()
+    invariant seabed.covers(path.at(late)) and not seabed.covers(path.at(early))
+
+    middle = (early + late) / 2
+    if seabed.covers(path.at(middle)) { late = middle } else { early = middle }
+  }
+
+  late
+}
