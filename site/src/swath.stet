@@ -1,0 +1,104 @@
+// Turning echo times back into depths. A swath is the result of one pass of the ship.
+import ./profile { Profile }
+import ./ray { Point, ShipX }
+import ./sonar { Beam, Reading, Sea, beam_count }
+
+pub table Loss | explanation: Str {
+  turned_back  | "bent back up before reaching the seabed"
+  out_of_range | "no echo came back in time"
+  unplaced     | "an echo came back, but the assumed profile bends the beam up too soon to place it"
+}
+
+pub type Outcome = sounding(Point) | lost(Loss)
+
+pub data Sounding { key beam: Beam, point: Point }
+pub data LostBeam { key beam: Beam, loss: Loss }
+
+pub type Swath { pub readonly outcomes: List<Outcome> }
+  claim @outcomes.size == beam_count
+
+// Follows the beam through the assumed water for as long as its echo took.
+pub fn place(reading: Reading, assumed: Profile) -> Outcome {
+  match reading.echo {
+    :turned_back => :lost(:turned_back)
+    :out_of_range => :lost(:out_of_range)
+    :heard(time) => {
+      path = ray.trace(assumed, reading.launch)
+      if 0 <= time <= path.duration() { :sounding(path.at(time)) } else { :lost(:unplaced) }
+    }
+  }
+}
+
+pub fn Swath.new(readings: [Reading], assumed: Profile) -> Swath {
+  require readings.size == beam_count
+  claim every beam: Beam {
+    identical(result.outcomes[beam], place(readings[beam], assumed))
+  }
+
+  Swath { outcomes: readings.map(reading => place(reading, assumed)) }
+}
+
+pub fn Swath.soundings(self) -> List<Sounding> {
+  claim every found in result { identical(@outcomes[found.beam], :sounding(found.point)) }
+  claim every beam: Beam {
+    result.count(found => found.beam == beam) == if @outcomes[beam] is :sounding(_) { 1 } else { 0 }
+  }
+
+  var soundings = List<Sounding>()
+  for at, outcome in @outcomes {
+    invariant every beam: Beam {
+      soundings.count(found => found.beam == beam)
+        == if beam < at and @outcomes[beam] is :sounding(_) { 1 } else { 0 }
+    }
+
+    if outcome is :sounding(point) { soundings.push(Sounding { beam: at, point }) }
+  }
+
+  soundings
+}
+
+pub fn Swath.lost_beams(self) -> List<LostBeam> {
+  claim every lost in result { @outcomes[lost.beam] == :lost(lost.loss) }
+  claim every beam: Beam {
+    result.count(lost => lost.beam == beam) == if @outcomes[beam] is :lost(_) { 1 } else { 0 }
+  }
+
+  var lost_beams = List<LostBeam>()
+  for at, outcome in @outcomes {
+    invariant every beam: Beam {
+      lost_beams.count(lost => lost.beam == beam)
+        == if beam < at and @outcomes[beam] is :lost(_) { 1 } else { 0 }
+    }
+
+    if outcome is :lost(loss) { lost_beams.push(LostBeam { beam: at, loss }) }
+  }
+
+  lost_beams
+}
+
+// Each beam yields exactly one sounding, or is listed once as lost.
+pub proof fn accounts_for_every_beam(swath: Swath, beam: Beam) {
+  spec soundings = swath.soundings().count(found => found.beam == beam)
+  spec losses = swath.lost_beams().count(lost => lost.beam == beam)
+  claim soundings + losses == 1
+}
+
+// When the assumed profile is the true one, every echo gives a sounding that's on the real seabed.
+// That is, it isn't above the seabed, and there's open water within a centimeter of it.
+pub proof fn true_profile_finds_the_seabed(sea: Sea, ship_x: ShipX, beam: Beam) {
+  spec readings = sonar.ping(sea, ship_x)
+  spec outcome = Swath(readings, sea.water).outcomes[beam]
+  claim (outcome is :sounding(_)) == (readings[beam].echo is :heard(_))
+  claim if outcome is :sounding(point) {
+    sea.seabed.covers(point) and any nearby: Point {
+      point.is_within(0.01, nearby) and not sea.seabed.covers(nearby)
+    }
+  }
+
+  if readings[beam].echo is :heard(time) {
+    path = ray.trace(sea.water, readings[beam].launch)
+    ray.moves_smoothly(path, time)
+    prove path.at(time).is_within(0.01, path.at(time - 1))
+      and not sea.seabed.covers(path.at(time - 1))
+  }
+}
