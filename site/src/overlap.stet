@@ -1,0 +1,102 @@
+// Judging two passes against each other. This sees only their soundings, and never the seabed.
+import ./sonar { beam_count }
+import ./swath { Swath }
+
+// The passes are compared at stations, which are fixed places this many meters apart.
+pub const station_spacing = 5
+const farthest_station = 700
+type Station = Int where -farthest_station <= it <= farthest_station and it % station_spacing == 0
+
+// The passes agree if they're never further apart than this, in meters.
+pub const tolerance = 0.5
+
+// Two equally wrong passes always cross halfway between the ships, so a sliver of overlap there
+// would seem to agree. This is the least width, in meters, that's worth judging.
+pub const least_width = 200
+
+// The depths that the left and right ships' passes give at one station.
+pub data Gap { x: Int, left: F64, right: F64 }
+
+pub fn Gap.size(self) -> F64 { (@left - @right).abs() }
+
+pub type Verdict = apart | too_narrow | disagree | agree
+
+pub type Overlap { pub readonly gaps: List<Gap> }
+
+// A pass covers the ground between the soundings of two neighboring beams. So it covers nothing
+// beyond its outermost soundings, nor the hole that a lost beam leaves.
+spec fn covers(pass: Swath, x: F64) -> Bool {
+  any beam in 1..beam_count {
+    pass.outcomes[beam - 1] is :sounding(a)
+      and pass.outcomes[beam] is :sounding(b)
+      and (a.x <= x <= b.x or b.x <= x <= a.x)
+  }
+}
+
+// The depth on a straight line between the soundings on either side of x.
+fn depth_at(pass: Swath, x: F64) -> F64? {
+  claim (result is not none) == covers(pass, x)
+
+  for beam in 1..beam_count {
+    :sounding(a) = pass.outcomes[beam - 1] else continue
+    :sounding(b) = pass.outcomes[beam] else continue
+    if a.x <= x <= b.x or b.x <= x <= a.x {
+      share = if a.x == b.x { 0.0 } else { (x - a.x) / (b.x - a.x) }
+      return a.depth + (b.depth - a.depth) * share
+    }
+  }
+
+  none
+}
+
+pub fn Overlap.new(left: Swath, right: Swath) -> Overlap {
+  // The passes are compared only where they overlap, and at every station where they do.
+  claim every gap in result.gaps { covers(left, F64(gap.x)) and covers(right, F64(gap.x)) }
+  claim every x: Station {
+    if covers(left, F64(x)) and covers(right, F64(x)) { result.gaps.any(gap => gap.x == x) }
+  }
+
+  claim every gap in result.gaps {
+    identical(depth_at(left, F64(gap.x)), some(gap.left))
+      and identical(depth_at(right, F64(gap.x)), some(gap.right))
+  }
+
+  var gaps = List<Gap>()
+  for x in -farthest_station..=farthest_station by station_spacing {
+    invariant every done: Station {
+      if done < x and covers(left, F64(done)) and covers(right, F64(done)) {
+        gaps.any(gap => gap.x == done)
+      }
+    }
+
+    left_depth = depth_at(left, F64(x)) else continue
+    right_depth = depth_at(right, F64(x)) else continue
+    gaps.push(Gap { x, left: left_depth, right: right_depth })
+  }
+
+  Overlap { gaps }
+}
+
+// Each station stands for the strip of seabed around it.
+pub fn Overlap.width(self) -> Int { @gaps.size * station_spacing }
+
+pub fn Overlap.widest_gap(self) -> Gap? { @gaps.max_by(gap => gap.size()) }
+
+pub fn Overlap.verdict(self) -> Verdict {
+  claim (result == :agree)
+    == (@gaps.size * station_spacing >= least_width
+      and every gap in @gaps { (gap.left - gap.right).abs() <= tolerance })
+  claim (result == :apart) == @gaps.is_empty()
+
+  if @gaps.is_empty() { return :apart }
+  if @width() < least_width { return :too_narrow }
+  if @gaps.all(gap => gap.size() <= tolerance) { :agree } else { :disagree }
+}
+
+// Whether each pass's edge tends to ride above the other pass, as it does when both smile. The left
+// pass's edge is at the right of the overlap, so there it would be the shallower of the two.
+pub fn Overlap.edges_ride_high(self) -> Bool {
+  [first, .., last] = @gaps[..] else return false
+  middle = F64(first.x + last.x) / 2.0
+  @gaps.sum(gap => (F64(gap.x) - middle) * (gap.right - gap.left)) > 0.0
+}

@@ -1,0 +1,71 @@
+import ./profile { Profile }
+import ./ray { ShipX }
+import ./seabed { Mound, Seabed }
+import ./sonar { Sea }
+
+const even_sea = Sea { water: profile.uniform(1500) }
+
+fn compare(sea: Sea, assumed: Profile, half_spacing: ShipX) -> Overlap {
+  Overlap(
+    Swath(sonar.ping(sea, -half_spacing), assumed),
+    Swath(sonar.ping(sea, half_spacing), assumed),
+  )
+}
+
+test "the overlap runs from the right pass's first sounding to the left pass's last" {
+  // Each swath reaches 300 m to either side of its ship.
+  overlap = compare(even_sea, even_sea.water, 148)
+  expect overlap.gaps.first()?.x == -150 and overlap.gaps.last()?.x == 150
+  expect overlap.width() == 305
+  expect overlap.verdict() == :agree
+}
+
+test "the widest gap is where one pass's edge meets the other's middle" {
+  // At 2% too fast, a pass gives 102 m under the ship and 81.37 m at its edge, 312.12 m away.
+  overlap = compare(even_sea, profile.uniform(1530), 157)
+  widest = overlap.widest_gap() else panic("the passes should overlap")
+  expect widest.x.abs() == 155 and widest.size().is_near(20.61, 0.02)
+  expect overlap.verdict() == :disagree
+}
+
+test "passes that don't meet aren't judged" {
+  overlap = compare(even_sea, profile.uniform(1480), 300)
+  expect overlap.verdict() == :apart and overlap.widest_gap() is none
+  expect not overlap.edges_ride_high()
+}
+
+test "two frowns that just cross aren't taken to agree" {
+  overlap = compare(even_sea, profile.uniform(1490), 291)
+  expect overlap.gaps.all(gap => gap.size() <= tolerance)
+  expect overlap.verdict() == :too_narrow
+}
+
+test "a lost beam leaves a hole that isn't judged" {
+  var readings = sonar.ping(even_sea, -148)
+  readings[45].echo = :out_of_range
+  overlap =
+    Overlap(Swath(readings, even_sea.water), Swath(sonar.ping(even_sea, 148), even_sea.water))
+
+  // That beam's neighbors are at -8 m and 12 m.
+  expect overlap.gaps.map(gap => gap.x).filter(x => x.abs() <= 15) == [-15, -10, 15]
+}
+
+test "a hill that only one pass sees makes no difference" {
+  hilly = Sea {
+    ..even_sea,
+    seabed: Seabed { mounds: [Mound { x: -350.0, height: 9.0, width: 25.0 }] },
+  }
+
+  assumed = profile.uniform(1510)
+  expect compare(hilly, assumed, 150) == compare(even_sea, assumed, 150)
+}
+
+test "edges ride high when the assumed profile is too fast, even over a slope" {
+  sea = Sea {
+    ..even_sea,
+    seabed: Seabed { mounds: [Mound { x: 200.0, height: 15.0, width: 200.0 }] },
+  }
+
+  expect compare(sea, profile.uniform(1503), 120).edges_ride_high()
+  expect not compare(sea, profile.uniform(1497), 120).edges_ride_high()
+}
