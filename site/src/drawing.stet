@@ -1,0 +1,51 @@
+// The scale and colors of the pictures. They're drawn in meters, and stretched to fit the screen.
+import ./profile { fastest, slowest }
+import ./ray { Point }
+
+// This is deep enough for the deepest frown.
+pub const deepest = 140
+
+// One pass fits within this many meters of its ship, since sound can't get further in time.
+pub const reach = 390
+
+pub fn percent_down(depth: F64) -> F64 { depth * 100.0 / F64(deepest) }
+
+pub fn percent_across(x: F64, half_width: Int) -> F64 { 50.0 + 50.0 * x / F64(half_width) }
+
+fn coordinates(point: Point) -> Text { "{point.x.to_fixed(2)} {point.depth.to_fixed(2)}" }
+
+// The SVG path through these points.
+pub fn line(points: [Point]) -> Text { "M" + points.map(coordinates).join("L") }
+
+pub fn lines(pieces: [List<Point>]) -> Text { pieces.map(piece => line(piece)).join("") }
+
+// A line that has no length, whose round ends make a dot that stretching doesn't squash.
+pub fn dot(point: Point) -> Text { "M{coordinates(point)}h0" }
+
+pub data Color { red: Int, green: Int, blue: Int }
+
+// From the coldest water to the warmest.
+const water_colors = [
+  Color { red: 8, green: 34, blue: 72 },
+  Color { red: 10, green: 78, blue: 130 },
+  Color { red: 52, green: 96, blue: 172 },
+  Color { red: 132, green: 92, blue: 168 },
+  Color { red: 204, green: 96, blue: 124 },
+  Color { red: 236, green: 128, blue: 84 },
+]
+
+pub fn water_color(speed: F64) -> Color {
+  last = water_colors.size - 1
+  position = (speed - F64(slowest)) / F64(fastest - slowest) * F64(last)
+  below = position.floor().to_int_clamped(0, last - 1)
+  (cold, warm, share) = (water_colors[below], water_colors[below + 1], position - F64(below))
+  Color {
+    red: mix(cold.red, warm.red, share),
+    green: mix(cold.green, warm.green, share),
+    blue: mix(cold.blue, warm.blue, share),
+  }
+}
+
+fn mix(from: Int, to: Int, share: F64) -> Int {
+  (F64(from) + F64(to - from) * share).round().to_int_clamped(0, 255)
+}

@@ -1,0 +1,27 @@
+// Helpers for page tests, which read the drawings back.
+import test_tabs { BrowserTab, css }
+import ./ray { Point }
+
+// The corners of the path that a selector finds, in meters.
+pub fn corners(tab: BrowserTab, selector: Str) -> List<Point> {
+  path = tab.attribute(css(selector), "d") else panic("{selector} isn't a path")
+  numbers = path.replace("h0", "").replace("M", " ").replace("L", " ").words().list().map(number)
+  List.filled_by(numbers.size / 2, i => Point { x: numbers[2 * i], depth: numbers[2 * i + 1] })
+}
+
+fn number(text: Str) -> F64 { text.to_float() else panic("{text} isn't a number") }
+
+pub fn tip(tab: BrowserTab, selector: Str) -> Point {
+  corners(tab, selector).last() else panic("{selector} is empty")
+}
+
+// Every sounding that's drawn in a group, from left to right.
+pub fn soundings(tab: BrowserTab, group: Str = ".soundings") -> List<Point> {
+  count = tab.count(css("{group} .sounding"))
+  List.filled_by(count, i => tip(tab, "{group} .sounding:nth-child({i + 1})"))
+}
+
+// Moves each of the real or the assumed profile's handles.
+pub fn set_profile(tab: BrowserTab, source: Str, speeds: [Int]) {
+  for knot, speed in speeds { tab.type("{source} speed at {knot * 20} m", "{speed}") }
+}

@@ -1,0 +1,114 @@
+// The cross-section of the sea, and the things that can be drawn in it.
+import ./drawing { deepest, percent_across, percent_down }
+import ./fan { Track }
+import ./profile { Profile }
+import ./ray { Point }
+import ./seabed { Seabed }
+import ./swath { Swath }
+
+const layer_thickness = 4
+const wavefront_count = 20
+const wavefront_gap = 10_000
+
+// `children` are SVG shapes, in meters. `labels` are HTML, so that they aren't stretched.
+pub view Scene(label: Str, half_width: Int, children: view(), labels: view(), ...svg) {
+  <div class="scene">
+    <div class="sky"></div>
+    <div class="plot">
+      <svg
+        viewBox="{-half_width} 0 {2 * half_width} {deepest}"
+        preserveAspectRatio="none"
+        role="img"
+        aria-label={label}
+        ...
+      >
+        children()
+      </svg>
+      for depth in 20..deepest by 20 {
+        <span class="depth-mark" style.top="{percent_down(F64(depth))}%">"{depth} m"</span>
+      }
+      labels()
+    </div>
+    <div class="axis" aria-hidden="true">
+      for x in -600..=600 by 200 {
+        if x.abs() < half_width - 50 {
+          <span style.left="{percent_across(F64(x), half_width)}%">"{with_minus(x)} m"</span>
+        }
+      }
+    </div>
+  </div>
+}
+
+fn with_minus(x: Int) -> Text {
+  if x < 0 { "−{-x}" } else { "{x}" }
+}
+
+// The fan spreads out to either side of the ship, so the ship is seen from ahead.
+pub view Ship(x: Int, half_width: Int, ...svg) {
+  <svg
+    class="ship"
+    viewBox="0 0 40 44"
+    style.left="{percent_across(F64(x), half_width)}%"
+    aria-hidden="true"
+    ...
+  >
+    <path class="rigging" d="M20 14V1M14 5h12M17 9h6"/>
+    <path class="cabin" d="M9 29v-9h2v-7h18v7h2v9z"/>
+    <path class="windows" d="M13 17h14"/>
+    <path class="hull" d="M3 27l17-3 17 3q-1 12-10 17H13Q4 39 3 27z"/>
+    <path class="stem" d="M20 24l17 3q-1 12-10 17h-7z"/>
+  </svg>
+}
+
+pub view Water(profile: Profile, half_width: Int) {
+  <g class="water">
+    for top in 0..deepest by layer_thickness {
+      color = drawing.water_color(profile.speed_at(F64(top + layer_thickness / 2)))
+      <rect
+        x={-half_width}
+        y={top}
+        width={2 * half_width}
+        height={layer_thickness}
+        fill="rgb({color.red} {color.green} {color.blue})"
+      />
+    }
+  </g>
+}
+
+pub view Ground(seabed: Seabed, half_width: Int) {
+  live surface = drawing.line(outline(seabed, half_width))
+
+  <path class="ground" d="{@surface}V{deepest}H{-half_width}Z"/>
+  <path class="seabed" d={@surface}/>
+}
+
+fn outline(seabed: Seabed, half_width: Int) -> List<Point> {
+  var points = List<Point>()
+  for x in -half_width..=half_width by 5 {
+    points.push(Point { x: F64(x), depth: seabed.depth_at(F64(x)) })
+  }
+
+  points
+}
+
+// The wavefronts light up one after another, so a ping seems to run down the beams.
+pub view Fan(tracks: List<Track>, ...g) {
+  <g class="fan" ...>
+    for track in tracks {
+      <path class="beam" class.lost={not track.is_heard} d={drawing.line(track.line())}/>
+    }
+    for number in 1..=wavefront_count {
+      <path
+        class="wavefront"
+        style.animation-delay="{number * 70}ms"
+        d={drawing.lines(fan.wavefront(tracks, number * wavefront_gap))}
+      />
+    }
+  </g>
+}
+
+pub view Soundings(pass: Swath, ...g) {
+  <g class="soundings" ...>
+    for found in pass.soundings() { <path class="sounding" d={drawing.dot(found.point)}/> }
+  </g>
+}
