@@ -1,5 +1,6 @@
 @import "stet/look";
 @import "./styles/stage.css";
+@import "./styles/lesson.css";
 
 @palette { color: #2b8fc4; gray: cool }
 

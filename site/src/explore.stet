@@ -1,30 +1,96 @@
 // The first lesson, in which both profiles can be dragged and nothing is hidden.
-import ./chart { Chart, Handles }
+import ./chart { Chart, Handles, Source }
 import ./drawing { reach }
 import ./fan
-import ./profile { Profile }
-import ./scene { Fan, Ground, Scene, Ship, Soundings, Water }
-import ./sonar { Sea }
+import ./result { Shape, Tally }
+import ./scene { Fan, Ground, Legend, Scene, Ship, Soundings, Water }
+import ./sonar { Sea, beam_count }
 import ./swath { Swath }
+import ./waters { Season }
 
-var water = Profile([1520, 1506, 1478, 1468, 1464, 1462])
-var assumed = Profile([1532, 1530, 1520, 1500, 1486, 1480])
+var water = Season.spring.water
+var assumed = waters.outdated
+var dragged = Source.real
 
 live sea = Sea { water: @water }
 live readings = sonar.ping(@sea, 0)
 live pass = Swath(@readings, @assumed)
 
 pub view Explore() {
+  <div class="brief">
+    <h2>"This seabed is perfectly flat"</h2>
+    <p>
+      "Sound is faster in warm water, so sonar beams bend. The ship turns their echo times into "
+      "depths with an outdated profile. "
+      <b>"Drag the round handles"</b>
+      " and watch the yellow soundings."
+    </p>
+  </div>
   <div class="stage">
     <Chart real={some(@water)} assumed={@assumed}>
-      <Handles profile={@water} source={:real} on.change={@water = value}/>
+      match @dragged {
+        :real => <Handles profile={@water} source={:real} on.change={@water = value}/>
+        :assumed => <Handles profile={@assumed} source={:assumed} on.change={@assumed = value}/>
+      }
     </Chart>
-    <Scene label="A ship's beams, and the soundings made from their echoes" half_width={reach}>
-      <Water profile={@water} half_width={reach}/>
-      <Fan tracks={fan.tracks(@readings, @water)}/>
-      <Ground seabed={@sea.seabed} half_width={reach}/>
-      <Soundings pass={@pass}/>
-      view labels() { <Ship x={0} half_width={reach}/> }
-    </Scene>
+    <Picture/>
+  </div>
+  <div class="controls">
+    <Shape pass={@pass}/>
+    <Choices/>
+    <Tally name="{beam_count} beams" pass={@pass}/>
+  </div>
+}
+
+view Picture() {
+  <Scene label="A ship's beams, and the soundings made from their echoes" half_width={reach}>
+    <Water profile={@water} half_width={reach}/>
+    <Fan tracks={fan.tracks(@readings, @water)}/>
+    <Ground seabed={@sea.seabed} half_width={reach}/>
+    <Soundings pass={@pass}/>
+    view labels() {
+      <Ship x={0} half_width={reach}/>
+      <Legend>
+        <span class="key seabed-key">"Real seabed"</span>
+        <span class="key dots assumed">"Soundings"</span>
+      </Legend>
+    }
+  </Scene>
+}
+
+view Choices() {
+  <div class="choice" role="group" aria-labelledby="dragged-label">
+    <span id="dragged-label">"Profile to drag"</span>
+    <div class="segmented">
+      for source in Source.all {
+        <button aria-pressed={@dragged == source} on.click={@dragged = source}>
+          {source.title}
+        </button>
+      }
+    </div>
+  </div>
+  <div class="choice" role="group" aria-labelledby="season-label">
+    <span id="season-label">"Try other real water"</span>
+    <div class="seasons">
+      for season in Season.all {
+        <button
+          class="small"
+          aria-pressed={@water == season.water}
+          on.click={@water = season.water}
+        >
+          {season.label}
+        </button>
+      }
+    </div>
+  </div>
+  <div class="row">
+    <button disabled={@assumed == @water} on.click={@assumed = @water}>"Measure the water"</button>
+    <button
+      class="ghost"
+      disabled={@assumed == waters.outdated}
+      on.click={@assumed = waters.outdated}
+    >
+      "Use the old profile"
+    </button>
   </div>
 }

@@ -1,4 +1,4 @@
-import test_tabs { css, open_tab }
+import test_tabs { BrowserTab, css, open_tab }
 import ./ray { Point }
 import ./reading { corners, set_profile, soundings, tip }
 
@@ -28,4 +28,84 @@ test "dragging the real profile onto the assumed one lays the soundings on the s
   set_profile(tab, "Real", [1532, 1530, 1520, 1500, 1486, 1480])
   expect soundings(tab).map(point => point.depth) == List.filled(61, 100.0)
   expect corners(tab, ".seabed").all(point => point.depth == 100.0)
+}
+
+test "a profile that's too fast makes a smile, by as much as the page says" {
+  tab = open_tab("/")
+  set_profile(tab, "Real", [1500; 6])
+  tab.click("Assumed")
+  set_profile(tab, "Assumed", [1530; 6])
+
+  // The sines and ranges are 2% too large. swath.tests works these out.
+  drawn = soundings(tab)
+  expect drawn[30] == Point { x: 0.0, depth: 102.0 }
+  expect drawn[60].is_within(0.011, Point { x: 312.12, depth: 81.37 })
+  expect tab.texts(css(".shape h3, .shape p"))
+    == ["The seabed smiles", "Its edges come out 20.6 m shallower than its middle."]
+  expect mouth_corner_height(tab) < 8.0
+}
+
+test "a profile that's too slow makes a frown" {
+  tab = open_tab("/")
+  set_profile(tab, "Real", [1500; 6])
+  tab.click("Assumed")
+  set_profile(tab, "Assumed", [1470; 6])
+
+  // The middle is at 98 m. The edge's sine is 0.92971 and its range 309.90 m, so it's at 114.14 m.
+  expect tab.texts(css(".shape h3, .shape p"))
+    == ["The seabed frowns", "Its edges come out 16.1 m deeper than its middle."]
+  expect mouth_corner_height(tab) > 8.0
+}
+
+// The mouth is level at 8, and a smaller number is higher.
+fn mouth_corner_height(tab: BrowserTab) -> F64 {
+  (start, _) = (tab.attribute(css(".shape .mouth"), "d") else "").cut('Q')
+  start.strip_prefix("M-13 ")?.to_float() else panic("the mouth has another form")
+}
+
+test "measuring any of the waters flattens the seabed, until the old profile is back" {
+  tab = open_tab("/")
+  tab.click(each("Spring", "Heat wave", "After a storm", "Meltwater"))
+  outdated = soundings(tab)
+  expect not tab.is_visible("The seabed keeps a straight face")
+
+  tab.click("Measure the water")
+  expect tab.is_visible("The seabed keeps a straight face") and tab.is_disabled("Measure the water")
+  expect soundings(tab).all(point => point.depth == 100.0)
+  tab.click("Use the old profile")
+  expect soundings(tab) == outdated
+}
+
+test "dragging the assumed profile leaves the real water and its beams alone" {
+  tab = open_tab("/")
+  before = (corners(tab, ".profile.real"), corners(tab, ".beam:nth-child(1)"))
+  tab.click("Assumed")
+  expect tab.value("Assumed speed at 60 m") == "1500"
+  tab.type("Assumed speed at 60 m", "1450")
+  expect (corners(tab, ".profile.real"), corners(tab, ".beam:nth-child(1)")) == before
+  tab.click("Real")
+  expect tab.value("Real speed at 60 m") == "1468"
+}
+
+test "every beam is drawn as a sounding or listed as lost" {
+  tab = open_tab("/")
+  expect tab.texts(css(".tally p, .tally li")) == ["61 beams: 61 soundings, 0 lost"]
+
+  tab.click("Assumed")
+  set_profile(tab, "Assumed", [1550; 6])
+  tab.click("Real")
+  set_profile(tab, "Real", [1450; 6])
+  expect soundings(tab).size == 53 and tab.count(css(".beam.lost")) == 0
+  expect tab.texts(css(".tally p, .tally b"))
+    == ["61 beams: 53 soundings, 8 lost", "Beams 1–4, 58–61"]
+
+  // By the formula for an arc, beam 9 would need 265 ms to get down, and beam 10 needs 236 ms.
+  set_profile(tab, "Real", [1450, 1550, 1550, 1550, 1550, 1550])
+  tab.click("Measure the water")
+  expect tab.texts(css(".tally p, .tally li")) == [
+    "61 beams: 43 soundings, 18 lost",
+    "Beams 1–4, 58–61: bent back up before reaching the seabed",
+    "Beams 5–9, 53–57: no echo came back in time",
+  ]
+  expect soundings(tab).size == 43 and tab.count(css(".beam.lost")) == 18
 }

@@ -5,6 +5,7 @@ import ./profile { Profile }
 import ./ray { Point }
 import ./seabed { Seabed }
 import ./swath { Swath }
+import ./wording { signed }
 
 const layer_thickness = 4
 const wavefront_count = 20
@@ -32,15 +33,11 @@ pub view Scene(label: Str, half_width: Int, children: view(), labels: view(), ..
     <div class="axis" aria-hidden="true">
       for x in -600..=600 by 200 {
         if x.abs() < half_width - 50 {
-          <span style.left="{percent_across(F64(x), half_width)}%">"{with_minus(x)} m"</span>
+          <span style.left="{percent_across(F64(x), half_width)}%">"{signed(F64(x), 0)} m"</span>
         }
       }
     </div>
   </div>
-}
-
-fn with_minus(x: Int) -> Text {
-  if x < 0 { "−{-x}" } else { "{x}" }
 }
 
 // The fan spreads out to either side of the ship, so the ship is seen from ahead.
@@ -111,4 +108,8 @@ pub view Soundings(pass: Swath, ...g) {
   <g class="soundings" ...>
     for found in pass.soundings() { <path class="sounding" d={drawing.dot(found.point)}/> }
   </g>
+}
+
+pub view Legend(children: view()) {
+  <div class="legend">children()</div>
 }

@@ -150,3 +150,16 @@
   0%, 14% { opacity: 0 }
   2% { opacity: 0.6 }
 }
+
+.legend {
+  position: absolute;
+  inset: auto 0 0.4rem;
+  display: flex;
+  flex-wrap: wrap;
+  gap: 0 1rem;
+  justify-content: center;
+  pointer-events: none;
+}
+
+.seabed-key { --ink: var(--sand) }
+.key.dots::before { margin-bottom: 0.1rem; border-top: 4px dotted }
