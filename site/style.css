@@ -11,8 +11,18 @@
   --edge: #22405a;
   --real: #e6f8ff;
   --assumed: #ffd24d;
-  --lost: #ff8fa3;
+  --lost: #ffadbb;
   --sand: #c9ae82;
+
+  /* The look's own surfaces take on the color of the sea at night. */
+  --background: var(--night);
+  --card: var(--panel);
+  --popover: var(--panel);
+  --muted: #12283d;
+  --secondary: #18334c;
+  --accent: #21425f;
+  --border: var(--edge);
+  --muted-foreground: #a3b6c7;
 }
 
 :root, body { background: var(--night) }
@@ -34,4 +44,6 @@ main > header {
   justify-content: space-between;
 }
 
+h1, h2 { font-family: var(--font-heading) }
 h1 { font-size: 1.9rem; line-height: 1.1 }
+h2, h3, p { margin: 0 }

@@ -26,12 +26,12 @@ pub data Color { red: Int, green: Int, blue: Int }
 
 // From the coldest water to the warmest.
 const water_colors = [
-  Color { red: 8, green: 34, blue: 72 },
-  Color { red: 10, green: 78, blue: 130 },
-  Color { red: 52, green: 96, blue: 172 },
-  Color { red: 132, green: 92, blue: 168 },
-  Color { red: 204, green: 96, blue: 124 },
-  Color { red: 236, green: 128, blue: 84 },
+  Color { red: 7, green: 32, blue: 68 },
+  Color { red: 9, green: 74, blue: 122 },
+  Color { red: 42, green: 84, blue: 156 },
+  Color { red: 104, green: 72, blue: 146 },
+  Color { red: 156, green: 62, blue: 108 },
+  Color { red: 186, green: 74, blue: 56 },
 ]
 
 pub fn water_color(speed: F64) -> Color {

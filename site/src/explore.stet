@@ -1,20 +1,34 @@
 // The first lesson, in which both profiles can be dragged and nothing is hidden.
 import ./chart { Chart, Handles, Source }
-import ./drawing { reach }
+import ./drawing { deepest, reach }
 import ./fan
+import ./follow { Follower, Highlight }
+import ./ray { Point }
 import ./result { Shape, Tally }
 import ./scene { Fan, Ground, Legend, Scene, Ship, Soundings, Water }
-import ./sonar { Sea, beam_count }
+import ./sonar { Beam, Sea, beam_count }
 import ./swath { Swath }
 import ./waters { Season }
 
 var water = Season.spring.water
 var assumed = waters.outdated
 var dragged = Source.real
+var followed: Beam = beam_count - 1
 
 live sea = Sea { water: @water }
 live readings = sonar.ping(@sea, 0)
 live pass = Swath(@readings, @assumed)
+live real_tracks = fan.tracks(@readings, @water)
+live assumed_tracks = fan.tracks(@readings, @assumed)
+
+fn follow_click(event: PointerEvent) {
+  clicked = Point {
+    x: F64(reach) * (2.0 * event.x / event.width - 1.0),
+    depth: F64(deepest) * event.y / event.height,
+  }
+
+  @followed = fan.nearest_beam(@real_tracks, clicked) else return
+}
 
 pub view Explore() {
   <div class="brief">
@@ -40,18 +54,39 @@ pub view Explore() {
     <Choices/>
     <Tally name="{beam_count} beams" pass={@pass}/>
   </div>
+  <div class="below">
+    <Follower
+      beam={@followed}
+      reading={@readings[@followed]}
+      struck={@real_tracks[@followed].tip()}
+      outcome={@pass.outcomes[@followed]}
+      on.choose={@followed = value}
+    />
+  </div>
 }
 
 view Picture() {
-  <Scene label="A ship's beams, and the soundings made from their echoes" half_width={reach}>
+  <Scene
+    label="A ship's beams, and the soundings made from their echoes"
+    half_width={reach}
+    class="pickable"
+    on.click={follow_click(event)}
+  >
     <Water profile={@water} half_width={reach}/>
-    <Fan tracks={fan.tracks(@readings, @water)}/>
+    <Fan tracks={@real_tracks}/>
     <Ground seabed={@sea.seabed} half_width={reach}/>
+    <Highlight
+      real={@real_tracks[@followed]}
+      assumed={@assumed_tracks[@followed]}
+      outcome={@pass.outcomes[@followed]}
+    />
     <Soundings pass={@pass}/>
     view labels() {
       <Ship x={0} half_width={reach}/>
       <Legend>
         <span class="key seabed-key">"Real seabed"</span>
+        <span class="key real">"Real beam"</span>
+        <span class="key assumed">"Assumed beam"</span>
         <span class="key dots assumed">"Soundings"</span>
       </Legend>
     }

@@ -54,3 +54,16 @@ pub fn wavefront(tracks: [Track], time: Int) -> List<List<Point>> {
   if not piece.is_empty() { pieces.push(piece) }
   pieces
 }
+
+pub fn nearest_beam(tracks: [Track], target: Point) -> Beam? {
+  tracks.min_by(track => track.distance_to(target))?.beam
+}
+
+fn Track.distance_to(self, target: Point) -> F64 {
+  var nearest = F64.infinity()
+  for point in @line() {
+    nearest = min(nearest, (point.x - target.x).hypot(point.depth - target.depth))
+  }
+
+  nearest
+}

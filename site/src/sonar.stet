@@ -15,6 +15,10 @@ pub data Sea { water: Profile, seabed: Seabed = Seabed {} }
 // An echo's time is that of the way down, in microseconds. The way back takes as long again.
 pub type Echo = heard(time: Int) | turned_back | out_of_range
 
+pub fn Echo.round_trip_ms(self) -> F64? {
+  if self is :heard(time) { F64(time) * 2.0 / 1000.0 } else { none }
+}
+
 // All that the ship knows about one beam.
 pub data Reading { launch: Launch, echo: Echo }
 

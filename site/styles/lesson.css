@@ -12,7 +12,7 @@
 
 .stage { grid-area: stage }
 .brief { grid-area: brief; display: grid; gap: 0.4rem }
-.brief h2 { font-size: 1.35rem }
+.brief h2 { font-size: 1.5rem }
 .brief p { color: #bccbd8 }
 .brief b { color: var(--foreground) }
 .controls { grid-area: controls; display: grid; gap: 0.9rem }
@@ -39,8 +39,21 @@
 .choice > span { color: var(--muted-foreground); font-size: 0.8rem }
 .choice .segmented { display: grid; grid-auto-flow: column; grid-auto-columns: 1fr }
 .seasons { display: grid; grid-template-columns: 1fr 1fr; gap: 0.4rem }
-.seasons [aria-pressed="true"] { border-color: var(--real) }
+.seasons [aria-pressed="true"] { box-shadow: inset 0 0 0 1.5px var(--real) }
 
 .tally { font-size: 0.85rem; font-variant-numeric: tabular-nums }
 .tally ul { margin: 0; padding: 0; color: var(--muted-foreground); list-style: none }
 .tally b, .some-lost { color: var(--lost) }
+
+.below { grid-area: below; display: grid; gap: 0.9rem; min-width: 0 }
+
+.follower {
+  display: grid;
+  grid-template-columns: clamp(11.5rem, 26% - 1.5rem, 17.5rem) 1fr;
+  gap: 0.4rem 1.5rem;
+  align-items: center;
+  min-height: 3.5rem;
+  font-variant-numeric: tabular-nums;
+}
+
+.follower b { color: var(--ink) }

@@ -62,7 +62,7 @@
   display: flex;
   justify-content: space-between;
   padding: 0 0.4rem;
-  background: linear-gradient(to right, #082248, #0a4e82, #3460ac, #845ca8, #cc607c, #ec8054);
+  background: linear-gradient(to right, #072044, #094a7a, #2a549c, #684892, #9c3e6c, #ba4a38);
   color: white;
 }
 
@@ -79,6 +79,7 @@
   margin: 0;
   translate: 0 -50%;
   outline: none;
+  overflow: visible;
   background: none;
   appearance: none;
   cursor: ew-resize;
@@ -163,3 +164,8 @@
 
 .seabed-key { --ink: var(--sand) }
 .key.dots::before { margin-bottom: 0.1rem; border-top: 4px dotted }
+
+.pickable { cursor: pointer }
+.followed path { stroke: var(--ink); stroke-width: 2 }
+.followed .assumed { stroke-dasharray: 5 6 }
+.followed .ring { stroke: var(--assumed); stroke-opacity: 0.35; stroke-width: 20 }
