@@ -1,6 +1,7 @@
 @import "stet/look";
 @import "./styles/stage.css";
 @import "./styles/lesson.css";
+@import "./styles/predict.css";
 
 @palette { color: #2b8fc4; gray: cool }
 
@@ -47,3 +48,15 @@ main > header {
 h1, h2 { font-family: var(--font-heading) }
 h1 { font-size: 1.9rem; line-height: 1.1 }
 h2, h3, p { margin: 0 }
+
+.step {
+  display: inline-grid;
+  place-items: center;
+  width: 1.4rem;
+  height: 1.4rem;
+  border-radius: 50%;
+  background: var(--secondary);
+  font-size: 0.8rem;
+}
+
+[aria-selected="true"] > .step { background: var(--assumed); color: var(--night) }

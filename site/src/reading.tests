@@ -1,5 +1,5 @@
 // Helpers for page tests, which read the drawings back.
-import test_tabs { BrowserTab, css }
+import test_tabs { BrowserTab, css, open_tab, role }
 import ./ray { Point }
 
 // The corners of the path that a selector finds, in meters.
@@ -24,4 +24,10 @@ pub fn soundings(tab: BrowserTab, group: Str = ".soundings") -> List<Point> {
 // Moves each of the real or the assumed profile's handles.
 pub fn set_profile(tab: BrowserTab, source: Str, speeds: [Int]) {
   for knot, speed in speeds { tab.type("{source} speed at {knot * 20} m", "{speed}") }
+}
+
+pub fn open_lesson(name: Str) -> BrowserTab {
+  tab = open_tab("/")
+  tab.click(role(:tab, name))
+  tab
 }

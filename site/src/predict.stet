@@ -1,0 +1,138 @@
+// The second lesson, in which the soundings stay hidden until the trainee has said how they'll
+// curl.
+import ./chart { Chart }
+import ./curl { Curl }
+import ./drawing { reach }
+import ./fan
+import ./questions
+import ./quiz { Guess, Quiz }
+import ./result { Face, Shape, Tally }
+import ./scene { Fan, Ground, Legend, Scene, Ship, Soundings, Water }
+import ./sonar { Sea, beam_count }
+import ./swath { Swath }
+
+var round = Quiz(questions.first_round)
+
+live question = @round.question()
+live sea = Sea { water: @question.water }
+live readings = sonar.ping(@sea, 0)
+live pass = Swath(@readings, @question.assumed)
+
+pub view Predict() {
+  <div class="brief">
+    <Progress/>
+    <h2>{@question.title}</h2>
+    <p>{@question.story}</p>
+  </div>
+  <div class="stage">
+    <Chart real={some(@question.water)} assumed={@question.assumed}></Chart>
+    <Picture/>
+  </div>
+  <div class="controls">
+    if @round.guess() is some(guess) { <Feedback guess={guess}/> } else { <Options/> }
+  </div>
+}
+
+view Progress() {
+  <div class="progress">
+    <span>"Water {@round.position + 1} of {@round.questions.size}"</span>
+    <div aria-hidden="true">
+      for number in 0..@round.questions.size {
+        guess = @round.guesses.get(number)
+        <i class.right={guess?.is_right() == true} class.wrong={guess?.is_right() == false}></i>
+      }
+    </div>
+  </div>
+}
+
+view Picture() {
+  live is_answered = @round.guess() is not none
+
+  <Scene label="A ship's beams over a flat seabed" half_width={reach}>
+    <Water profile={@question.water} half_width={reach}/>
+    <Fan tracks={fan.tracks(@readings, @question.water)}/>
+    <Ground seabed={@sea.seabed} half_width={reach}/>
+    if @is_answered { <Soundings pass={@pass} class="arriving"/> }
+    view labels() {
+      <Ship x={0} half_width={reach}/>
+      if not @is_answered { <span class="mystery" aria-hidden="true">"?"</span> }
+      <Legend>
+        <span class="key seabed-key">"Real seabed"</span>
+        if @is_answered { <span class="key dots assumed">"Soundings"</span> }
+      </Legend>
+    }
+  </Scene>
+}
+
+table sample_rise(shape: Curl) -> F64 {
+  :smile => 12.0
+  :flat  => 0.0
+  :frown => -12.0
+}
+
+table edges(shape: Curl) -> Str {
+  :smile => "edges up"
+  :flat  => "no curl"
+  :frown => "edges down"
+}
+
+view Options() {
+  <h3 id="ask" tabindex="-1">"The seabed is flat. How will it come out?"</h3>
+  <div class="options" role="group" aria-labelledby="ask">
+    for shape in Curl.all {
+      <button aria-label={shape.label} on.click={predict(shape, event)}>
+        <Face rise={sample_rise(shape)}/>
+        {shape.label}
+        <small>{edges(shape)}</small>
+      </button>
+    }
+  </div>
+  <details>
+    <summary>"Give me a hint"</summary>
+    <p>
+      "Look at the whole depth, and not just the surface. If the dashed line is mostly to the right "
+      "of the solid one, the ship assumes that sound is faster than it is. That lifts the edges."
+    </p>
+  </details>
+}
+
+// The second half of a double click would land on whichever button had just appeared.
+fn predict(shape: Curl, click: PointerEvent) {
+  if click.click_count > 1 { return }
+  @round.predict(shape)
+  Window.focus("go-on")
+}
+
+fn go_on(click: PointerEvent) {
+  if click.click_count > 1 { return }
+  if @round.is_over() { @round = Quiz(questions.first_round) } else { @round.advance() }
+  Window.focus("ask")
+}
+
+view Feedback(guess: Guess) {
+  <Shape pass={@pass}/>
+  <p class="feedback" id="feedback">
+    if guess.is_right() {
+      <b class="success">"You called it. "</b>
+    } else {
+      <b class="danger">"You said {guess.predicted.name}. "</b>
+    }
+    {reason(guess.answer, @question.excess_speed())}
+  </p>
+  <Tally name="{beam_count} beams" pass={@pass}/>
+  if @round.is_over() {
+    <h3>"You got {@round.score()} of {@round.questions.size} right."</h3>
+  }
+  <button class="primary" id="go-on" aria-describedby="feedback" on.click={go_on(event)}>
+    if @round.is_over() { "Try another round" } else { "Next water" }
+  </button>
+}
+
+fn reason(answer: Curl, excess_speed: F64) -> Text {
+  average = "On average the assumed profile is {excess_speed.abs().to_fixed(1)} m/s"
+  match answer {
+    :smile => "{average} too fast. So the ship thinks that its outer beams ran flatter than they did, and puts their ends too high."
+    :frown => "{average} too slow. So the ship thinks that its outer beams dived more steeply than they did, and puts their ends too low."
+    :flat => "The assumed profile is too fast at some depths and too slow at others, and the errors cancel. A flat seabed doesn't show that a profile is right."
+  }
+}

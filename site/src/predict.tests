@@ -1,0 +1,60 @@
+import test_tabs { css, role }
+import ./reading { corners, open_lesson, soundings }
+
+with test_tabs
+
+test "nothing gives the answer away until a prediction is made" {
+  tab = open_lesson("Predict the curl")
+  expect tab.count(css(".sounding, .shape, .tally")) == 0
+  expect corners(tab, ".profile.real")[0].x == 1480.0
+    and corners(tab, ".profile.assumed")[0].x == 1522.0
+  tab.click("Smile")
+  expect tab.count(css(".sounding")) == 61 and tab.is_visible("The seabed smiles")
+  tab.click("Next water")
+  expect tab.count(css(".sounding, .shape, .tally")) == 0 and tab.is_visible("Water 2 of 6")
+}
+
+test "a wrong prediction is told so, with the reason" {
+  tab = open_lesson("Predict the curl")
+  tab.click("Frown")
+
+  // The excess at each knot is 42, 36, 16, 6, 2 and 0, and the two ends count half: 81 / 5.
+  expect tab.texts(css(".feedback"))[0]
+    .starts_with("You said frown. On average the assumed profile is 16.2 m/s too fast.")
+  expect tab.count(css(".progress .wrong")) == 1 and tab.count(css(".progress .right")) == 0
+}
+
+test "each answer matches the soundings that are drawn, and the score counts the right ones" {
+  tab = open_lesson("Predict the curl")
+  for number in 0..6 {
+    if number > 0 { tab.click("Next water") }
+    tab.click("Smile")
+    drawn = soundings(tab)
+    is_smile = drawn[30].depth - drawn[0].depth > 1.0
+    expect tab.texts(css(".feedback b"))
+      == [if is_smile { "You called it." } else { "You said smile." }]
+    tab.click(role(:tab, "Bend the beams"))
+    tab.click(role(:tab, "Predict the curl"))
+  }
+
+  expect tab.is_visible("You got 3 of 6 right.") and tab.count(css(".progress .right")) == 3
+  tab.click("Try another round")
+  expect tab.is_visible("Water 1 of 6")
+    and tab.count(css(".progress .right, .progress .wrong")) == 0
+}
+
+test "the focus follows the quiz, so it can be played by keys" {
+  tab = open_lesson("Predict the curl")
+  tab.press_in("Smile", "enter")
+  expect tab.is_focused("Next water")
+  tab.press("enter")
+  expect tab.is_focused(css("#ask"))
+}
+
+test "a double click doesn't skip the answer or the next question" {
+  tab = open_lesson("Predict the curl")
+  tab.double_click("Flat")
+  expect tab.is_visible("Water 1 of 6") and tab.is_visible("Next water")
+  tab.double_click("Next water")
+  expect tab.is_visible("Water 2 of 6") and tab.is_visible("Smile")
+}

@@ -1,0 +1,42 @@
+// The waters that a trainee is asked about.
+import ./profile { Profile }
+import ./quiz { Question }
+
+pub const first_round: List<Question> = [
+  Question {
+    title: "The morning after a gale",
+    story: "The profile was measured on a calm, sunny day. Then a gale stirred the warm top layer away.",
+    water: Profile([1480, 1480, 1480, 1480, 1480, 1480]),
+    assumed: Profile([1522, 1516, 1496, 1486, 1482, 1480]),
+  },
+  Question {
+    title: "Last winter's file",
+    story: "It's July, but somebody has loaded the profile from February.",
+    water: Profile([1534, 1528, 1502, 1484, 1478, 1476]),
+    assumed: Profile([1472, 1472, 1473, 1473, 1474, 1474]),
+  },
+  Question {
+    title: "Off the river mouth",
+    story: "The ship has steamed into a plume of cold, fresh water, which floats on the sea.",
+    water: Profile([1470, 1478, 1500, 1508, 1508, 1508]),
+    assumed: Profile([1510, 1510, 1509, 1508, 1508, 1508]),
+  },
+  Question {
+    title: "A warm current below",
+    story: "The surface has cooled since the profile was measured, and a warm, salty current has slid in underneath.",
+    water: Profile([1486, 1490, 1506, 1520, 1518, 1508]),
+    assumed: Profile([1504, 1498, 1492, 1488, 1486, 1486]),
+  },
+  Question {
+    title: "The wrong way up",
+    story: "A slip in a spreadsheet has turned the profile upside down.",
+    water: Profile([1520, 1512, 1502, 1492, 1482, 1474]),
+    assumed: Profile([1474, 1482, 1492, 1502, 1512, 1520]),
+  },
+  Question {
+    title: "Sun above, cold below",
+    story: "The afternoon sun has warmed the surface, while the tide has brought in cold water along the bottom.",
+    water: Profile([1526, 1514, 1488, 1470, 1464, 1462]),
+    assumed: Profile([1506, 1504, 1502, 1500, 1498, 1496]),
+  },
+]
