@@ -105,7 +105,12 @@ fn predict(shape: Curl, click: PointerEvent) {
 
 fn go_on(click: PointerEvent) {
   if click.click_count > 1 { return }
-  if @round.is_over() { @round = Quiz(questions.first_round) } else { @round.advance() }
+  if @round.is_over() {
+    @round = Quiz(questions.made_up_round(Random.below(1_000_000)))
+  } else {
+    @round.advance()
+  }
+
   Window.focus("ask")
 }
 

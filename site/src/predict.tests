@@ -39,6 +39,7 @@ test "each answer matches the soundings that are drawn, and the score counts the
 
   expect tab.is_visible("You got 3 of 6 right.") and tab.count(css(".progress .right")) == 3
   tab.click("Try another round")
+  expect tab.is_visible("Unknown water")
   expect tab.is_visible("Water 1 of 6")
     and tab.count(css(".progress .right, .progress .wrong")) == 0
 }

@@ -1,5 +1,6 @@
 // The waters that a trainee is asked about.
-import ./profile { Profile }
+import random
+import ./profile { Profile, fastest, knot_count, slowest }
 import ./quiz { Question }
 
 pub const first_round: List<Question> = [
@@ -40,3 +41,39 @@ pub const first_round: List<Question> = [
     assumed: Profile([1506, 1504, 1502, 1500, 1498, 1496]),
   },
 ]
+
+pub fn made_up_round(seed: Int) -> List<Question> {
+  var dice = random.new(seed), round = List<Question>()
+  while round.size < first_round.size {
+    question = Question {
+      title: "Unknown water",
+      story: "There's no story this time. Go by the two profiles.",
+      water: made_up_profile(edit dice),
+      assumed: made_up_profile(edit dice),
+    }
+
+    if is_fair(question) { round.push(question) }
+  }
+
+  round
+}
+
+// The speed wanders on the way down, and tends to fall, since deep water is usually colder.
+fn made_up_profile(edit dice: random.Rng) -> Profile {
+  var made = profile.uniform(slowest), speed = 1480 + dice.below(60)
+  for knot in 0..knot_count {
+    made.speeds[knot] = speed.clamp(slowest, fastest)
+    speed += dice.below(35) - 22
+  }
+
+  made
+}
+
+// A fair question can be answered by eye, using the rule that the page teaches.
+fn is_fair(question: Question) -> Bool {
+  match question.answer() {
+    :smile => question.excess_speed() >= 6.0
+    :frown => question.excess_speed() <= -6.0
+    :flat => false
+  }
+}
