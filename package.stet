@@ -4,6 +4,6 @@ stet 56 sha384:658c0ceddce032c2ec93ad0d6c2df790ca35b82e3f3ce2910de0543e517042ed5
 limits site
   may connect to self
   // The code that makes soundings and judges them can't look up the seabed's depth.
-  only site/src/sonar, site/src/scene may use site/src/seabed.stet
+  only site/src/sonar, site/src/scene, site/src/job may use site/src/seabed.stet
 
 ui site/

@@ -45,3 +45,10 @@ pub fn Profile.mean_speed(self) -> F64 {
   ends = @speeds[0] + @speeds[knot_count - 1]
   F64(2 * @speeds.sum() - ends) / F64(2 * (knot_count - 1))
 }
+
+// Moves the whole profile, though no knot goes past the limits.
+pub fn Profile.shifted(self, change: Int) -> Profile {
+  var moved = copy self
+  for edit speed in moved.speeds { speed = (speed + change).clamp(slowest, fastest) }
+  moved
+}

@@ -18,3 +18,6 @@ test "the mean speed is that of a sample from every meter" (profile: Profile) {
   for meter in 0..100 { total += profile.speed_at(F64(meter) + 0.5) }
   expect profile.mean_speed().is_near(total / 100.0, 1e-6)
 }
+
+expect summer.shifted(25) == Profile([1550, 1545, 1515, 1505, 1505, 1495])
+expect summer.shifted(-25) == Profile([1505, 1495, 1465, 1455, 1455, 1450])

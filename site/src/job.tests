@@ -1,0 +1,80 @@
+import ./profile { knot_count }
+
+type SiteNumber = Int where 0 <= it <= 2
+type Offset = Int where -25 <= it <= 25
+
+fn verdict(job: Job) -> overlap.Verdict { job.survey().overlap.verdict() }
+
+test "each site starts with too little overlap, and disagrees once there's enough" {
+  var job = Job(sites.all[each(0..3)])
+  expect verdict(job) is :apart | :too_narrow
+  job.space(240)
+  expect verdict(job) == :disagree
+}
+
+test "the true profile agrees at every spacing that overlaps enough" {
+  var job = Job(sites.all[each(0..3)])
+  job.assume(job.site.sea.water)
+  for spacing in closest..=farthest by spacing_step {
+    job.space(spacing)
+    expect verdict(job) == :agree or (spacing > 240 and verdict(job) != :disagree)
+    expect job.survey().worst_error(job.site.sea) < 0.005
+  }
+}
+
+// Shifts the profile the way that the page's hint says, in ever smaller steps.
+fn follow_hints(edit job: Job) {
+  for step in [16, 16, 8, 4, 2, 1, 1, 1] {
+    if verdict(job) == :agree { return }
+    job.assume(
+      job.assumed.shifted(if job.survey().overlap.edges_ride_high() { -step } else { step })
+    )
+  }
+}
+
+test "following the hint is enough to finish each site" {
+  var job = Job(sites.all[each(0..3)])
+  job.space(each(160, 200, 240))
+  follow_hints(edit job)
+  expect verdict(job) == :agree
+}
+
+// The harm would be to sign off a chart that's badly wrong, because both passes were wrong alike.
+test "passes that agree are near the real seabed, however odd the profile" (
+  number: SiteNumber,
+  offsets: [Offset; knot_count],
+  spacing: Spacing,
+) {
+  var job = Job(sites.all[number]), odd = copy sites.all[number].sea.water
+  for knot, offset in offsets {
+    odd.speeds[knot] = min(odd.speeds[knot] + offset, profile.fastest)
+  }
+
+  job.assume(odd)
+  job.space(spacing)
+  follow_hints(edit job)
+  if verdict(job) == :agree { expect job.survey().worst_error(job.site.sea) < 1.5 }
+}
+
+test "a job is signed off only when its passes agree, and is then fixed" {
+  var job = Job(sites.all[0])
+  job.space(240)
+  job.sign_off()
+  expect job.stage == :working and job.revealed_sea() is none
+
+  job.assume(job.site.sea.water)
+  job.sign_off()
+  job.assume(job.site.stale)
+  job.space(400)
+  job.give_up()
+  expect job.stage == :signed_off and job.assumed == job.site.sea.water and job.spacing == 240
+}
+
+test "a job can't be signed off once its sea has been seen" {
+  var job = Job(sites.all[0])
+  job.give_up()
+  job.space(240)
+  job.assume(job.site.sea.water)
+  job.sign_off()
+  expect verdict(job) == :agree and job.stage == :given_up
+}

@@ -1,0 +1,55 @@
+// The places to survey. Each has a sea that's hidden from the trainee, and a profile that's stale.
+import ./profile { Profile }
+import ./seabed { Mound, Seabed }
+import ./sonar { Sea }
+
+pub data Site { name: Text, story: Text, moral: Text, sea: Sea, stale: Profile }
+
+pub const all: List<Site> = [
+  Site {
+    name: "Cable route",
+    story: "A cable is to be laid here, and the profile is three weeks old.",
+    moral: "The ridge between the passes was never there. A cable would have been routed around nothing.",
+    sea: Sea {
+      water: Profile([1508, 1502, 1488, 1480, 1477, 1476]),
+      seabed: Seabed {
+        mounds: [
+          Mound { x: -260.0, height: 2.5, width: 110.0 },
+          Mound { x: 240.0, height: -2.0, width: 140.0 },
+        ],
+      },
+    },
+    stale: Profile([1524, 1522, 1510, 1494, 1482, 1476]),
+  },
+  Site {
+    name: "Sand banks",
+    story: "Ships need to know how high these banks are. The profile is from before the summer.",
+    moral: "The banks were real, but the stale profile had them at the wrong depths.",
+    sea: Sea {
+      water: Profile([1532, 1528, 1512, 1496, 1488, 1486]),
+      seabed: Seabed {
+        mounds: [
+          Mound { x: -270.0, height: 9.0, width: 70.0 },
+          Mound { x: -40.0, height: 12.0, width: 80.0 },
+          Mound { x: 190.0, height: 7.0, width: 70.0 },
+        ],
+      },
+    },
+    stale: Profile([1494, 1490, 1486, 1484, 1482, 1482]),
+  },
+  Site {
+    name: "Old valley",
+    story: "Not every curve is a mistake. Trust the overlap, and not your idea of a seabed.",
+    moral: "This seabed really does smile, and the stale profile was hiding it. Aim for agreement, not for flatness.",
+    sea: Sea {
+      water: Profile([1516, 1512, 1504, 1500, 1502, 1504]),
+      seabed: Seabed {
+        mounds: [
+          Mound { x: 0.0, height: -24.0, width: 300.0 },
+          Mound { x: 0.0, height: 18.0, width: 3000.0 },
+        ],
+      },
+    },
+    stale: Profile([1510, 1496, 1482, 1474, 1472, 1472]),
+  },
+]
