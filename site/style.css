@@ -14,8 +14,10 @@
   --assumed: #ffd24d;
   --lost: #ffadbb;
   --sand: #c9ae82;
+}
 
-  /* The look's own surfaces take on the color of the sea at night. */
+/* The look's own surfaces take on the color of the sea at night. */
+main.dark {
   --background: var(--night);
   --card: var(--panel);
   --popover: var(--panel);

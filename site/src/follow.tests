@@ -41,7 +41,7 @@ test "a click in the sea follows the nearest beam" {
   tab.click("After a storm")
 
   // This is 90 m down and 90 m to the right, on the beam at 45°.
-  tab.point_at(css(".pickable"), 90.0, 90.0)
+  tab.point_at(css(".pickable > svg:first-child"), 90.0, 90.0)
   tab.pointer_down()
   tab.pointer_up()
   expect tab.value("Follow one beam") == "41"

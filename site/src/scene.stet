@@ -12,16 +12,15 @@ const wavefront_count = 20
 const wavefront_gap = 10_000
 
 // `children` are SVG shapes, in meters. `labels` are HTML, so that they aren't stretched.
-pub view Scene(label: Str, half_width: Int, children: view(), labels: view(), ...svg) {
+pub view Scene(label: Str, half_width: Int, children: view(), labels: view(), ...div) {
   <div class="scene">
     <div class="sky"></div>
-    <div class="plot">
+    <div class="plot" role="presentation" ...>
       <svg
         viewBox="{-half_width} 0 {2 * half_width} {deepest}"
         preserveAspectRatio="none"
         role="img"
         aria-label={label}
-        ...
       >
         children()
       </svg>
