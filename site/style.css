@@ -2,6 +2,7 @@
 @import "./styles/stage.css";
 @import "./styles/lesson.css";
 @import "./styles/predict.css";
+@import "./styles/agree.css";
 
 @palette { color: #2b8fc4; gray: cool }
 
@@ -50,6 +51,9 @@ main > header {
 h1, h2 { font-family: var(--font-heading) }
 h1 { font-size: 1.9rem; line-height: 1.1 }
 h2, h3, p { margin: 0 }
+
+/* These only take the focus so that a screen reader goes on from the right place. */
+:is(h2, h3, .debrief):focus { outline: none }
 
 .step {
   display: inline-grid;

@@ -1,5 +1,6 @@
 import site
 import widgets/tabs
+import ./agree { Agree }
 import ./explore { Explore }
 import ./predict { Predict }
 
@@ -8,6 +9,7 @@ const config = site.Config { base: "./" }
 table Lesson | label: Str {
   explore    | "Bend the beams"
   predict    | "Predict the curl"
+  agree      | "Match two passes"
 }
 
 var lesson = Lesson.explore
@@ -36,6 +38,7 @@ view Page() {
       match @lesson {
         :explore => <Explore/>
         :predict => <Predict/>
+        :agree => <Agree/>
       }
     </tabs.Panel>
   </main>

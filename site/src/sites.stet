@@ -9,7 +9,7 @@ pub const all: List<Site> = [
   Site {
     name: "Cable route",
     story: "A cable is to be laid here, and the profile is three weeks old.",
-    moral: "The ridge between the passes was never there. A cable would have been routed around nothing.",
+    moral: "The ridges along each pass's edges were never there, so the cable can run straight.",
     sea: Sea {
       water: Profile([1508, 1502, 1488, 1480, 1477, 1476]),
       seabed: Seabed {
@@ -39,8 +39,8 @@ pub const all: List<Site> = [
   },
   Site {
     name: "Old valley",
-    story: "Not every curve is a mistake. Trust the overlap, and not your idea of a seabed.",
-    moral: "This seabed really does smile, and the stale profile was hiding it. Aim for agreement, not for flatness.",
+    story: "A glacier once ran through here, so not every curve is a mistake.",
+    moral: "This seabed really does smile, and the stale profile was flattening it. Aim for agreement, not for flatness.",
     sea: Sea {
       water: Profile([1516, 1512, 1504, 1500, 1502, 1504]),
       seabed: Seabed {

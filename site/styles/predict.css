@@ -6,7 +6,6 @@
 .progress .wrong { background: var(--destructive) }
 .progress .wrong::before { content: "×" }
 
-#ask { outline: none }
 .options { display: grid; grid-template-columns: repeat(3, 1fr); gap: 0.5rem }
 .options button { display: grid; gap: 0.1rem; justify-items: center; height: auto; padding: 0.8rem 0.3rem }
 .options .face { width: 3.25rem; height: 3.25rem; margin-bottom: 0.3rem }

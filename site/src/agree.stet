@@ -1,0 +1,194 @@
+// The third lesson, in which the sea is hidden, and two passes have to be made to agree.
+import ./chart { Chart, Handles }
+import ./drawing { deepest, reach }
+import ./fan
+import ./gaps { GapChart }
+import ./job { Job, Spacing }
+import ./overlap { station_spacing }
+import ./result { Tally }
+import ./scene { Fan, Ground, Legend, Scene, Ship, Soundings, Water }
+import ./sites
+import ./sonar { Sea }
+import ./verdict { Hint, Verdict }
+import ./wording { at_most }
+
+// Each site keeps its own job, so that nothing is lost by looking at another.
+var jobs: List<Job> = sites.all.map(site => Job(site))
+var chosen = 0
+
+live current = @jobs[@chosen]
+live survey = @current.survey()
+live is_locked = @current.stage == :signed_off
+live half_width = reach + @current.spacing / 2
+
+// Until the sea is revealed, the picture shows the water as the ship believes it to be.
+live shown_water = @current.revealed_sea()?.water else @current.assumed
+
+pub view Agree() {
+  <div class="brief">
+    <SitePicker/>
+    <h2 id="site-title" tabindex="-1">"Make the passes agree"</h2>
+    <p>"You can't see the seabed, but you can survey it twice. {@current.site.story}"</p>
+  </div>
+  <div class="stage two-passes">
+    <Chart real={@current.revealed_sea()?.water} assumed={@current.assumed}>
+      if not @is_locked {
+        <Handles
+          profile={@current.assumed}
+          source={:assumed}
+          on.change={@jobs[@chosen].assume(value)}
+        />
+      }
+    </Chart>
+    <Picture/>
+    <Shifter/>
+    <GapChart overlap={@survey.overlap} half_width={@half_width}/>
+  </div>
+  <div class="controls">
+    <SpacingSlider/>
+    <Verdict overlap={@survey.overlap}/>
+    if @current.revealed_sea() is some(sea) { <Debrief sea={sea}/> } else { <Decision/> }
+    <div>
+      <Tally name="Left pass" pass={@survey.left.swath}/>
+      <Tally name="Right pass" pass={@survey.right.swath}/>
+    </div>
+  </div>
+}
+
+view SitePicker() {
+  <div class="segmented sites" role="group" aria-label="Site">
+    for number, listed in @jobs key number {
+      <button aria-pressed={number == @chosen} on.click={@chosen = number}>
+        {listed.site.name}
+        if listed.stage == :signed_off { <span class="success">"✓"</span> }
+      </button>
+    }
+  </div>
+}
+
+view Picture() {
+  <Scene label="The soundings of two passes, side by side" half_width={@half_width}>
+    <Water profile={@shown_water} half_width={@half_width}/>
+    <Fan class="left-pass" tracks={fan.tracks(@survey.left.readings, @shown_water)}/>
+    <Fan class="right-pass" tracks={fan.tracks(@survey.right.readings, @shown_water)}/>
+    if @current.revealed_sea() is some(sea) {
+      <Ground seabed={sea.seabed} half_width={@half_width}/>
+    }
+    for gap in @survey.overlap.gaps key gap.x {
+      <rect
+        class="shared"
+        x={F64(gap.x) - F64(station_spacing) / 2.0}
+        width={station_spacing}
+        height={deepest}
+      />
+    }
+    <Soundings class="left-pass" pass={@survey.left.swath}/>
+    <Soundings class="right-pass" pass={@survey.right.swath}/>
+    view labels() {
+      if @current.stage == :working { <div class="murk"></div> }
+      <Ship class="left-pass" x={@survey.left.ship_x} half_width={@half_width}/>
+      <Ship class="right-pass" x={@survey.right.ship_x} half_width={@half_width}/>
+      <Legend>
+        <span class="key dots left-pass">"Left pass"</span>
+        <span class="key dots right-pass">"Right pass"</span>
+        if @current.stage == :working {
+          <span>"Water and beams are as assumed"</span>
+        } else {
+          <span class="key seabed-key">"Real seabed"</span>
+        }
+      </Legend>
+    }
+  </Scene>
+}
+
+view Shifter() {
+  <div class="shifter" role="group" aria-labelledby="shifter-label">
+    <span id="shifter-label">"Shift the whole profile, m/s"</span>
+    for change in [-5, -1, 1, 5] {
+      <button
+        class="small"
+        disabled={@is_locked}
+        on.click={@jobs[@chosen].assume(@current.assumed.shifted(change))}
+      >
+        if change < 0 { "−{-change}" } else { "+{change}" }
+      </button>
+    }
+  </div>
+}
+
+view SpacingSlider() {
+  live spacing: Int = @current.spacing
+
+  <label class="spacing">
+    <span>"Distance between passes" <b>"{@spacing} m"</b></span>
+    <input
+      type="range"
+      aria-label="Distance between passes"
+      min={job.closest}
+      max={job.farthest}
+      step={job.spacing_step}
+      disabled={@is_locked}
+      value={@spacing}
+      on.input={if Spacing.of(value) is some(valid) { @jobs[@chosen].space(valid) }}
+    />
+  </label>
+}
+
+// These replace the button that was pressed, so they give the focus somewhere to go.
+fn sign_off() {
+  @jobs[@chosen].sign_off()
+  Window.focus("debrief")
+}
+
+fn give_up() {
+  @jobs[@chosen].give_up()
+  Window.focus("debrief")
+}
+
+fn start_over() {
+  @jobs[@chosen] = Job(@current.site)
+  Window.focus("site-title")
+}
+
+fn next_site() {
+  @chosen = (@chosen + 1) % @jobs.size
+  Window.focus("site-title")
+}
+
+view Decision() {
+  live verdict = @survey.overlap.verdict()
+
+  <div class="row">
+    <button class="primary" disabled={@verdict != :agree} on.click={sign_off()}>
+      "Sign off the survey"
+    </button>
+    <button class="ghost" on.click={give_up()}>"Give up and look"</button>
+  </div>
+  if @verdict == :disagree { <Hint overlap={@survey.overlap}/> }
+}
+
+view Debrief(sea: Sea) {
+  <div class="debrief" id="debrief" tabindex="-1">
+    <p>
+      <b>
+        if @is_locked { "Signed off. " } else { "Here's the real sea. " }
+      </b>
+      "Every sounding is within "
+      <span class="number">{at_most(@survey.worst_error(sea))}</span>
+      " of the real seabed. "
+      if @is_locked { {@current.site.moral} } else { "Try dragging onto the real profile." }
+    </p>
+    if @is_locked and @current.assumed != sea.water {
+      <p class="muted">
+        "Your profile isn't the real one, and many others would have agreed too. So a real crew "
+        "would still measure the water again."
+      </p>
+    }
+  </div>
+  <div class="row">
+    if @chosen + 1 < @jobs.size {
+      <button class="primary" on.click={next_site()}>"Next site"</button>
+    }
+    <button on.click={start_over()}>"Start this site over"</button>
+  </div>
+}

@@ -1,0 +1,108 @@
+import test_tabs { BrowserTab, css }
+import ./ray { Point }
+import ./reading { corners, open_lesson, set_profile, soundings, tip }
+
+with test_tabs
+
+const real_cable_water = [1508, 1502, 1488, 1480, 1477, 1476]
+
+fn open_overlapped() -> BrowserTab {
+  tab = open_lesson("Match two passes")
+  tab.type("Distance between passes", "240")
+  tab
+}
+
+fn verdict(tab: BrowserTab) -> Text { tab.texts(css(".verdict h3"))[0] }
+
+test "even the true profile isn't judged until the passes overlap enough" {
+  tab = open_lesson("Match two passes")
+  set_profile(tab, "Assumed", real_cable_water)
+  expect verdict(tab) == "The passes don't overlap" and tab.count(css(".gap, .shared")) == 0
+  expect tab.is_disabled("Sign off the survey")
+  tab.type("Distance between passes", "440")
+  expect verdict(tab) == "Too little overlap to judge" and tab.is_disabled("Sign off the survey")
+  tab.type("Distance between passes", "240")
+  expect verdict(tab) == "The passes agree" and tab.is_enabled("Sign off the survey")
+  expect tab.count(css(".gap")) > 40 and tab.count(css(".gap.too-wide")) == 0
+}
+
+// These figures are from a separate program, which traced the beams through 5 mm layers.
+test "the soundings, the overlap and the gaps match a reference" {
+  tab = open_overlapped()
+  expect soundings(tab, ".soundings.left-pass")[60]
+    .is_within(0.03, Point { x: 156.5, depth: 93.73 })
+  expect soundings(tab, ".soundings.right-pass")[0]
+    .is_within(0.03, Point { x: -151.07, depth: 91.59 })
+  expect tab.texts(css(".verdict h3, .verdict p")) == [
+    "They disagree by up to 8.35 m",
+    "They share 310 m of seabed. Drag the assumed profile until every gap is within 0.5 m.",
+  ]
+  expect tab.count(css(".gap")) == 62 and tab.count(css(".shared")) == 62
+  expect tab.attribute(css(".shared:first-of-type"), "x") == "-152.5"
+  expect tip(tab, ".gap:first-of-type").is_within(0.02, Point { x: -150.0, depth: 8.23 })
+  expect tip(tab, ".gap:last-of-type").is_within(0.02, Point { x: 155.0, depth: -8.35 })
+  tab.click("Give up and look")
+  expect tab.texts(css(".debrief .number")) == ["7.67 m"]
+}
+
+test "the real sea isn't on the page until the trainee gives up" {
+  tab = open_overlapped()
+  expect tab.count(css(".seabed, .ground, .profile.real")) == 0
+  expect tip(tab, ".fan.left-pass .beam:nth-child(61)")
+    == soundings(tab, ".soundings.left-pass")[60]
+  assumed_color = tab.attribute(css(".water rect:first-child"), "fill")
+
+  tab.click("Give up and look")
+  expect tab.count(css(".seabed, .ground, .profile.real")) == 3 and tab.is_focused(css("#debrief"))
+  expect corners(tab, ".profile.real")[..6].map(corner => corner.x)
+    == real_cable_water.map(speed => F64(speed))
+  expect corners(tab, ".seabed").has(Point { x: -260.0, depth: 97.5 })
+  expect tab.attribute(css(".water rect:first-child"), "fill") != assumed_color
+
+  // She can go on, but it no longer counts.
+  set_profile(tab, "Assumed", real_cable_water)
+  expect verdict(tab) == "The passes agree" and not tab.is_visible("Sign off the survey")
+  expect tab.texts(css(".debrief .number")) == ["0.01 m"]
+}
+
+test "doing what the hint says leads to a sign-off at every site" {
+  tab = open_lesson("Match two passes")
+  for site_number in 0..3 {
+    if site_number > 0 { tab.click("Next site") }
+    tab.type("Distance between passes", "240")
+    tab.click(css(".hint summary"))
+    for size in [5, 5, 5, 5, 5, 1, 1, 1, 1, 1] {
+      if verdict(tab) == "The passes agree" { break }
+      tab.click(if tab.has_text(css(".hint p"), "slower") { "−{size}" } else { "+{size}" })
+    }
+
+    tab.click("Sign off the survey")
+    expect tab.count(css(".sites .success")) == site_number + 1
+  }
+}
+
+test "a signed survey is locked until it's started over" {
+  tab = open_overlapped()
+  set_profile(tab, "Assumed", real_cable_water)
+  tab.double_click("Sign off the survey")
+  expect tab.texts(css(".debrief b")) == ["Signed off."] and tab.count(css(".handle")) == 0
+  expect tab.is_disabled("Distance between passes") and tab.is_disabled("+5")
+
+  tab.click("Start this site over")
+  expect tab.value("Assumed speed at 0 m") == "1524"
+    and tab.value("Distance between passes") == "600"
+  expect tab.count(css(".seabed, .sites .success")) == 0
+}
+
+test "each site keeps its own work" {
+  tab = open_overlapped()
+  tab.click("−5")
+  tab.click("Sand banks")
+  expect tab.value("Assumed speed at 0 m") == "1494"
+    and tab.value("Distance between passes") == "600"
+  tab.click("Give up and look")
+  tab.click("Cable route")
+  expect tab.value("Assumed speed at 0 m") == "1519"
+    and tab.value("Distance between passes") == "240"
+  expect tab.count(css(".seabed")) == 0
+}

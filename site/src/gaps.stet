@@ -1,0 +1,40 @@
+// A close-up of the overlap, under the sea and lined up with it.
+import ./drawing
+import ./overlap { Gap, Overlap, tolerance }
+import ./ray { Point }
+import ./wording { meters }
+
+// The line is above the middle where the left pass is the shallower.
+fn plotted(gap: Gap) -> Point { Point { x: F64(gap.x), depth: gap.left - gap.right } }
+
+pub view GapChart(overlap: Overlap, half_width: Int) {
+  // The chart zooms in as the passes come together, so the band of agreement seems to grow.
+  live limit = max(1.0, 1.15 * (overlap.widest_gap()?.size() else 0.0))
+
+  <div class="gap-chart plot">
+    <svg
+      viewBox="{-half_width} {-@limit} {2 * half_width} {2.0 * @limit}"
+      preserveAspectRatio="none"
+      role="img"
+      aria-label="The gap between the passes, across their overlap"
+    >
+      <rect
+        class="tolerance"
+        x={-half_width}
+        y={-tolerance}
+        width={2 * half_width}
+        height={2.0 * tolerance}
+      />
+      for gap in overlap.gaps key gap.x {
+        <path
+          class="gap"
+          class.too-wide={gap.size() > tolerance}
+          d={drawing.line([Point { x: F64(gap.x), depth: 0.0 }, plotted(gap)])}
+        />
+      }
+    </svg>
+    <span class="gap-label top left-pass">"Left pass shallower"</span>
+    <span class="gap-label bottom right-pass">"Right pass shallower"</span>
+    <span class="gap-label band">"Green band: ±{meters(tolerance)}"</span>
+  </div>
+}

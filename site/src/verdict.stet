@@ -1,0 +1,48 @@
+// What the overlap says, in words. These views are given nothing but the overlap.
+import ./overlap { Overlap, least_width, tolerance }
+import ./wording { at_most, meters }
+
+pub view Verdict(overlap: Overlap) {
+  live verdict = overlap.verdict()
+  live width = overlap.width()
+  live widest = at_most(overlap.widest_gap()?.size() else 0.0)
+
+  <div class="verdict verdict-{@verdict.name}" role="status">
+    match @verdict {
+      :apart => {
+        <h3>"The passes don't overlap"</h3>
+        <p>"There's nothing to compare yet. Bring them closer together with the slider."</p>
+      }
+      :too_narrow => {
+        <h3>"Too little overlap to judge"</h3>
+        <p>
+          "They share {@width} m of seabed, and need {least_width} m. Bring them closer together."
+        </p>
+      }
+      :disagree => {
+        <h3>"They disagree by up to {@widest}"</h3>
+        <p>
+          "They share {@width} m of seabed. Drag the assumed profile until every gap is within "
+          "{meters(tolerance)}."
+        </p>
+      }
+      :agree => {
+        <h3>"The passes agree"</h3>
+        <p>"They share {@width} m of seabed, and are never more than {@widest} apart."</p>
+      }
+    }
+  </div>
+}
+
+pub view Hint(overlap: Overlap) {
+  <details class="hint">
+    <summary>"Give me a hint"</summary>
+    <p>
+      if overlap.edges_ride_high() {
+        "Each pass's edge rides above the other pass. They're smiling, so try a slower profile."
+      } else {
+        "Each pass's edge droops below the other pass. They're frowning, so try a faster profile."
+      }
+    </p>
+  </details>
+}
