@@ -1,4 +1,5 @@
 // The first lesson, in which both profiles can be dragged and nothing is hidden.
+import ./beam_log { BeamLog }
 import ./chart { Chart, Handles, Source }
 import ./drawing { deepest, reach }
 import ./fan
@@ -62,6 +63,7 @@ pub view Explore() {
       outcome={@pass.outcomes[@followed]}
       on.choose={@followed = value}
     />
+    <BeamLog readings={@readings} pass={@pass}/>
   </div>
 }
 

@@ -57,3 +57,6 @@
 }
 
 .follower b { color: var(--ink) }
+
+.beam-log { display: grid; grid-template-columns: minmax(0, 1fr); gap: 0.6rem }
+.beam-log > button { justify-self: start }
