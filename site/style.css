@@ -3,6 +3,7 @@
 @import "./styles/lesson.css";
 @import "./styles/predict.css";
 @import "./styles/agree.css";
+@import "./styles/narrow.css";
 
 @palette { color: #2b8fc4; gray: cool }
 
@@ -53,7 +54,7 @@ h1 { font-size: 1.9rem; line-height: 1.1 }
 h2, h3, p { margin: 0 }
 
 /* These only take the focus so that a screen reader goes on from the right place. */
-:is(h2, h3, .debrief):focus { outline: none }
+:is(h2, .debrief):focus { outline: none }
 
 .step {
   display: inline-grid;
@@ -66,3 +67,18 @@ h2, h3, p { margin: 0 }
 }
 
 [aria-selected="true"] > .step { background: var(--assumed); color: var(--night) }
+
+.primer {
+  display: grid;
+  grid-template-columns: repeat(3, 1fr);
+  gap: 1.5rem 2.5rem;
+  margin-top: 1rem;
+  padding-top: 1.75rem;
+  border-top: 1px solid var(--edge);
+  color: #bccbd8;
+  line-height: 1.55;
+}
+
+.primer h2 { margin-bottom: 0.4rem; color: var(--foreground); font-size: 1.25rem }
+.primer b { color: var(--assumed) }
+.small-print { grid-column: 1 / -1; color: var(--muted-foreground); font-size: 0.8rem }

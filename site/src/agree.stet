@@ -27,8 +27,9 @@ live shown_water = @current.revealed_sea()?.water else @current.assumed
 pub view Agree() {
   <div class="brief">
     <SitePicker/>
-    <h2 id="site-title" tabindex="-1">"Make the passes agree"</h2>
+    <h2 id="lesson-title" tabindex="-1">"Make the passes agree"</h2>
     <p>"You can't see the seabed, but you can survey it twice. {@current.site.story}"</p>
+    <SpacingSlider/>
   </div>
   <div class="stage two-passes">
     <Chart real={@current.revealed_sea()?.water} assumed={@current.assumed}>
@@ -45,7 +46,6 @@ pub view Agree() {
     <GapChart overlap={@survey.overlap} half_width={@half_width}/>
   </div>
   <div class="controls">
-    <SpacingSlider/>
     <Verdict overlap={@survey.overlap}/>
     if @current.revealed_sea() is some(sea) { <Debrief sea={sea}/> } else { <Decision/> }
     <div>
@@ -147,12 +147,12 @@ fn give_up() {
 
 fn start_over() {
   @jobs[@chosen] = Job(@current.site)
-  Window.focus("site-title")
+  Window.focus("lesson-title")
 }
 
 fn next_site() {
   @chosen = (@chosen + 1) % @jobs.size
-  Window.focus("site-title")
+  Window.focus("lesson-title")
 }
 
 view Decision() {

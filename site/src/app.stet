@@ -3,6 +3,7 @@ import widgets/tabs
 import ./agree { Agree }
 import ./explore { Explore }
 import ./predict { Predict }
+import ./primer { Primer }
 
 const config = site.Config { base: "./" }
 
@@ -13,6 +14,11 @@ table Lesson | label: Str {
 }
 
 var lesson = Lesson.explore
+
+fn go_to(next: Lesson) {
+  @lesson = next
+  Window.focus("lesson-title")
+}
 
 view Page() {
   <main class="dark">
@@ -36,10 +42,11 @@ view Page() {
     </header>
     <tabs.Panel id="lessons" class="lesson">
       match @lesson {
-        :explore => <Explore/>
-        :predict => <Predict/>
+        :explore => <Explore on.finish={go_to(:predict)}/>
+        :predict => <Predict on.finish={go_to(:agree)}/>
         :agree => <Agree/>
       }
     </tabs.Panel>
+    <Primer/>
   </main>
 }

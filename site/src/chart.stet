@@ -35,6 +35,10 @@ pub view Chart(real: Profile?, assumed: Profile, children: view()) {
         }
         <path class="profile assumed" d={drawing.line(corners(assumed))}/>
       </svg>
+      for knot in 0..knot_count {
+        depth = knot_depth(knot)
+        <span class="knot-depth" style.top="{percent_down(F64(depth))}%">"{depth} m"</span>
+      }
       children()
       <div class="temperatures" aria-hidden="true"><span>"cold"</span><span>"warm"</span></div>
     </div>

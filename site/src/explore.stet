@@ -31,14 +31,14 @@ fn follow_click(event: PointerEvent) {
   @followed = fan.nearest_beam(@real_tracks, clicked) else return
 }
 
-pub view Explore() {
+pub view Explore(on.finish) {
   <div class="brief">
-    <h2>"This seabed is perfectly flat"</h2>
+    <h2 id="lesson-title" tabindex="-1">"This seabed is perfectly flat"</h2>
     <p>
       "Sound is faster in warm water, so sonar beams bend. The ship turns their echo times into "
-      "depths with an outdated profile. "
+      "depths, called soundings, with an outdated profile. "
       <b>"Drag the round handles"</b>
-      " and watch the yellow soundings."
+      " and watch the yellow dots."
     </p>
   </div>
   <div class="stage">
@@ -54,6 +54,7 @@ pub view Explore() {
     <Shape pass={@pass}/>
     <Choices/>
     <Tally name="{beam_count} beams" pass={@pass}/>
+    <button class="primary" on.click={on.finish()}>"Next: predict the curl"</button>
   </div>
   <div class="below">
     <Follower

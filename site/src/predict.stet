@@ -18,10 +18,10 @@ live sea = Sea { water: @question.water }
 live readings = sonar.ping(@sea, 0)
 live pass = Swath(@readings, @question.assumed)
 
-pub view Predict() {
+pub view Predict(on.finish) {
   <div class="brief">
     <Progress/>
-    <h2>{@question.title}</h2>
+    <h2 id="lesson-title" tabindex="-1">{@question.title}</h2>
     <p>{@question.story}</p>
   </div>
   <div class="stage">
@@ -30,6 +30,9 @@ pub view Predict() {
   </div>
   <div class="controls">
     if @round.guess() is some(guess) { <Feedback guess={guess}/> } else { <Options/> }
+    if @round.is_over() {
+      <button on.click={on.finish()}>"Next: match two passes"</button>
+    }
   </div>
 }
 
@@ -77,7 +80,7 @@ table edges(shape: Curl) -> Str {
 }
 
 view Options() {
-  <h3 id="ask" tabindex="-1">"The seabed is flat. How will it come out?"</h3>
+  <h3 id="ask">"The seabed is flat. How will it come out?"</h3>
   <div class="options" role="group" aria-labelledby="ask">
     for shape in Curl.all {
       <button aria-label={shape.label} on.click={predict(shape, event)}>
@@ -111,7 +114,7 @@ fn go_on(click: PointerEvent) {
     @round.advance()
   }
 
-  Window.focus("ask")
+  Window.focus("lesson-title")
 }
 
 view Feedback(guess: Guess) {

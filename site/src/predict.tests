@@ -49,7 +49,7 @@ test "the focus follows the quiz, so it can be played by keys" {
   tab.press_in("Smile", "enter")
   expect tab.is_focused("Next water")
   tab.press("enter")
-  expect tab.is_focused(css("#ask"))
+  expect tab.is_focused(css("#lesson-title"))
 }
 
 test "a double click doesn't skip the answer or the next question" {

@@ -24,6 +24,7 @@
 .gap-label.bottom { bottom: 0.25rem }
 .gap-label.band { inset: 0.25rem 0.5rem auto auto; color: var(--success) }
 
+.spacing { margin-top: 0.4rem }
 .spacing > span { display: flex; justify-content: space-between; font-variant-numeric: tabular-nums }
 
 .verdict {

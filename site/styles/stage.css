@@ -51,6 +51,17 @@
 .key.unknown { color: var(--muted-foreground) }
 .key.unknown::before { display: none }
 
+/* Beside the sea, the chart shares its depth marks. These are for when it stands alone. */
+.knot-depth {
+  position: absolute;
+  right: calc(100% + 0.8rem);
+  display: none;
+  translate: 0 -50%;
+  color: var(--muted-foreground);
+  font-size: 0.65rem;
+  white-space: nowrap;
+}
+
 .rule { stroke: var(--edge) }
 .profile { stroke: var(--ink); stroke-width: 2.5 }
 .profile.assumed { stroke-dasharray: 5 6 }

@@ -1,0 +1,57 @@
+import test_tabs { css, open_tab }
+import ./reading { open_lesson, soundings }
+
+with test_tabs
+
+test "each lesson leads to the next" {
+  tab = open_tab("/")
+  tab.click("Next: predict the curl")
+  expect tab.is_visible("The morning after a gale") and tab.is_focused(css("#lesson-title"))
+  for number in 0..6 {
+    expect not tab.is_visible("Next: match two passes")
+    if number > 0 { tab.click("Next water") }
+    tab.click("Flat")
+  }
+
+  tab.click("Next: match two passes")
+  expect tab.is_visible("Make the passes agree") and tab.is_focused(css("#lesson-title"))
+}
+
+test "a handle follows the mouse, and stays where it's let go" {
+  tab = open_tab("/")
+  chart = css(".chart svg")
+  before = soundings(tab)[0]
+  handle = "Real speed at 40 m"
+  (slider, plot) = (tab.bounding_box(handle), tab.bounding_box(chart))
+
+  // The chart runs from 1450 to 1550, and this handle starts at 1478.
+  expect (slider.y + slider.height / 2.0).is_near(plot.y + plot.height * 40.0 / 140.0, 1.0)
+  tab.point_at(handle, plot.x - slider.x + plot.width * 0.28, slider.height / 2.0)
+  tab.pointer_down()
+  tab.point_at(handle, plot.x - slider.x + plot.width * 0.9, 200.0)
+  expect tab.value(handle) == "1540" and soundings(tab)[0].depth > before.depth
+  tab.pointer_up()
+  tab.point_at(handle, 20.0, slider.height / 2.0)
+  expect tab.value(handle) == "1540" and tab.value("Real speed at 60 m") == "1468"
+}
+
+test "a handle moves by the arrow keys" {
+  tab = open_tab("/")
+  tab.press_in("Real speed at 0 m", "right")
+  tab.press("right")
+  expect tab.texts(css(".handle span"))[0] == "1522"
+}
+
+test "every lesson fits a phone, with the sea and the chart on one screen" {
+  tab = open_lesson(each("Bend the beams", "Predict the curl", "Match two passes"))
+  tab.resize(360, 700)
+  expect not tab.overflows_horizontally(css("html"))
+  (sea, chart) = (tab.bounding_box(css(".scene")), tab.bounding_box(css(".chart")))
+  expect not sea.overlaps(chart) and chart.y + chart.height - sea.y < 700.0
+}
+
+test "no run of random steps breaks a lesson" {
+  set_time_limit(120s)
+  tab = open_lesson(each("Bend the beams", "Predict the curl", "Match two passes"))
+  tab.run_random_steps(40)
+}

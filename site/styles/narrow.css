@@ -1,0 +1,27 @@
+/* On a tablet, the words go above the stage and the controls below it. */
+@media (max-width: 62rem) {
+  main .lesson { grid-template: "brief" "stage" "controls" "below" / minmax(0, 1fr) }
+  main .stage { --plot-height: clamp(16rem, 38vh, 24rem) }
+}
+
+/* On a phone, the sea goes above the chart. Both are short, so a drag and its effect show together. */
+@media (max-width: 40rem) {
+  :root main { padding-inline: 0.75rem }
+  main h1 { font-size: 1.6rem }
+  main [role="tablist"] { gap: 0.25rem; justify-content: space-between; width: 100% }
+  main [role="tab"] { font-size: 0.8rem }
+  main .step { display: none }
+
+  main .stage { grid-template-columns: minmax(0, 1fr) }
+  main .scene { order: -2; grid-template-rows: 3.1rem 12.5rem 1.6rem }
+  main .chart { grid-template-rows: 3rem 14rem 1.6rem; padding-left: 3.4rem; border-top: 1px solid var(--edge) }
+  main .chart-title strong { width: auto; margin-right: auto; font-size: inherit }
+  main .knot-depth { display: block }
+  main .handle input { height: 2rem }
+  main .ship { width: 2.25rem }
+  main .legend { bottom: 0.1rem; gap: 0 0.5rem; font-size: 0.65rem }
+  main .depth-mark, main .axis { font-size: 0.65rem }
+  main .gap-chart { order: -1; min-height: 5rem }
+  main .shifter { min-height: 5rem }
+  main .follower, main .primer { grid-template-columns: minmax(0, 1fr) }
+}
