@@ -41,12 +41,12 @@ view Entries(readings: List<Reading>, pass: Swath) {
   live entries =
     List.filled_by(beam_count, beam => entry(beam, readings[beam], pass.outcomes[beam]))
   live columns = [
-    data_table.column("beam", "Beam", numeric: true),
-    data_table.column("angle", "Angle, °", numeric: true),
-    data_table.column("echo", "Echo, ms", numeric: true),
-    data_table.column("across", "Across, m", numeric: true),
-    data_table.column("depth", "Depth, m", numeric: true),
-    data_table.column("outcome", "Outcome"),
+    data_table.column("beam", "Beam", width: 80, numeric: true),
+    data_table.column("angle", "Angle, °", width: 112, numeric: true),
+    data_table.column("echo", "Echo, ms", width: 112, numeric: true),
+    data_table.column("across", "Across, m", width: 112, numeric: true),
+    data_table.column("depth", "Depth, m", width: 112, numeric: true),
+    data_table.column("outcome", "Outcome", cell_class: "outcome"),
   ]
   live table = data_table.table(@entries, row => "{row.beam}", @columns, is_paged: false)
 

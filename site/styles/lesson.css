@@ -60,3 +60,5 @@
 
 .beam-log { display: grid; grid-template-columns: minmax(0, 1fr); gap: 0.6rem }
 .beam-log > button { justify-self: start }
+.beam-log tr, .beam-log th { --row-background: var(--night); background: var(--night) }
+.beam-log .outcome { white-space: normal }
