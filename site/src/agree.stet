@@ -151,7 +151,7 @@ fn start_over() {
 }
 
 fn next_site() {
-  @chosen = (@chosen + 1) % @jobs.size
+  @chosen = min(@chosen + 1, @jobs.size - 1)
   Window.focus("lesson-title")
 }
 
@@ -180,8 +180,8 @@ view Debrief(sea: Sea) {
     </p>
     if @is_locked and @current.assumed != sea.water {
       <p class="muted">
-        "Your profile isn't the real one, and many others would have agreed too. So a real crew "
-        "would still measure the water again."
+        "Your profile isn't the real one. Many others would have agreed too, and agreement can't "
+        "vouch for soundings outside the overlap. So a real crew would measure the water again."
       </p>
     }
   </div>

@@ -78,6 +78,7 @@ test "doing what the hint says leads to a sign-off at every site" {
 
     tab.click("Sign off the survey")
     expect tab.count(css(".sites .success")) == site_number + 1
+    expect tab.has_text(css(".debrief"), "can't vouch for soundings outside the overlap")
   }
 }
 
