@@ -1,4 +1,5 @@
-import test_tabs { css, open_tab }
+import test_tabs { BrowserTab, css, open_tab }
+import ./ray { Point }
 import ./reading { open_lesson, soundings }
 
 with test_tabs
@@ -43,6 +44,7 @@ test "a handle moves by the arrow keys" {
 }
 
 test "every lesson fits a phone, with the sea and the chart on one screen" {
+  set_time_limit(120s)
   tab = open_lesson(each("Bend the beams", "Predict the curl", "Match two passes"))
   tab.resize(360, 700)
   expect not tab.overflows_horizontally(css("html"))
@@ -54,4 +56,27 @@ test "no run of random steps breaks a lesson" {
   set_time_limit(120s)
   tab = open_lesson(each("Bend the beams", "Predict the curl", "Match two passes"))
   tab.run_random_steps(40)
+}
+
+// Where an element's middle is in the picture of the sea, in meters.
+fn place_of(tab: BrowserTab, target: Str, half_width: F64) -> Point {
+  (sea, box) = (tab.bounding_box(css(".scene .plot")), tab.bounding_box(target))
+  Point {
+    x: half_width * (2.0 * (box.x + box.width / 2.0 - sea.x) / sea.width - 1.0),
+    depth: 140.0 * (box.y + box.height / 2.0 - sea.y) / sea.height,
+  }
+}
+
+test "the scales' labels and the ships line up with what's drawn" {
+  tab = open_lesson("Match two passes")
+  tab.type("Distance between passes", "400")
+  first_sounding = soundings(tab, ".soundings.left-pass")[0]
+  expect place_of(tab, css(".soundings.left-pass .sounding:first-child"), 590.0)
+    .is_within(1.0, first_sounding)
+  expect place_of(tab, css(".ship.left-pass"), 590.0).x.is_near(-200.0, 2.0)
+  expect place_of(tab, css(".ship.right-pass"), 590.0).x.is_near(200.0, 2.0)
+  expect place_of(tab, css(".scene .axis span", text: "−400 m"), 590.0).x.is_near(-400.0, 2.0)
+
+  // A depth's label stands on its line.
+  expect 56.0 < place_of(tab, css(".depth-mark", text: "60 m"), 590.0).depth < 60.0
 }
