@@ -107,3 +107,30 @@ test "each site keeps its own work" {
     and tab.value("Distance between passes") == "240"
   expect tab.count(css(".seabed")) == 0
 }
+
+test "judging starts at 200 m of overlap" {
+  tab = open_lesson("Match two passes")
+
+  // The reference has 310 m of overlap at a distance of 240 m, so these leave about 210 m and 190
+  // m.
+  tab.type("Distance between passes", "340")
+  expect verdict(tab).starts_with("They disagree")
+  tab.type("Distance between passes", "360")
+  expect verdict(tab) == "Too little overlap to judge"
+}
+
+test "a gap is red just when it reaches outside the green band" {
+  tab = open_overlapped()
+  expect tab.attribute(css(".tolerance"), "y") == "-0.5"
+    and tab.attribute(css(".tolerance"), "height") == "1"
+  for number in 1..=62 {
+    bar = ".gap:nth-of-type({number})"
+    expect (tab.count(css("{bar}.too-wide")) == 1) == (tip(tab, bar).depth.abs() > 0.5)
+  }
+}
+
+test "each fan leaves its own ship" {
+  tab = open_overlapped()
+  expect corners(tab, ".fan.left-pass .beam:first-child")[0] == Point { x: -120.0, depth: 0.0 }
+  expect corners(tab, ".fan.right-pass .beam:first-child")[0] == Point { x: 120.0, depth: 0.0 }
+}

@@ -1,6 +1,6 @@
-import test_tabs { BrowserTab, css, open_tab }
+import test_tabs { css, open_tab }
 import ./ray { Point }
-import ./reading { corners, set_profile, soundings, tip }
+import ./reading { corners, mouth_lift, set_profile, soundings, tip }
 
 with test_tabs
 
@@ -42,7 +42,7 @@ test "a profile that's too fast makes a smile, by as much as the page says" {
   expect drawn[60].is_within(0.011, Point { x: 312.12, depth: 81.37 })
   expect tab.texts(css(".shape h3, .shape p"))
     == ["The seabed smiles", "Its edges come out 20.6 m shallower than its middle."]
-  expect mouth_corner_height(tab) < 8.0
+  expect mouth_lift(tab, ".shape") > 0.0
 }
 
 test "a profile that's too slow makes a frown" {
@@ -54,13 +54,7 @@ test "a profile that's too slow makes a frown" {
   // The middle is at 98 m. The edge's sine is 0.92971 and its range 309.90 m, so it's at 114.14 m.
   expect tab.texts(css(".shape h3, .shape p"))
     == ["The seabed frowns", "Its edges come out 16.1 m deeper than its middle."]
-  expect mouth_corner_height(tab) > 8.0
-}
-
-// The mouth is level at 8, and a smaller number is higher.
-fn mouth_corner_height(tab: BrowserTab) -> F64 {
-  (start, _) = (tab.attribute(css(".shape .mouth"), "d") else "").cut('Q')
-  start.strip_prefix("M-13 ")?.to_float() else panic("the mouth has another form")
+  expect mouth_lift(tab, ".shape") < 0.0
 }
 
 test "measuring any of the waters flattens the seabed, until the old profile is back" {
@@ -108,4 +102,11 @@ test "every beam is drawn as a sounding or listed as lost" {
     "Beams 5–9, 53–57: no echo came back in time",
   ]
   expect soundings(tab).size == 43 and tab.count(css(".beam.lost")) == 18
+}
+
+test "the sea is colored by its real water, at each depth" {
+  tab = open_tab("/")
+  set_profile(tab, "Real", [1550, 1550, 1450, 1450, 1450, 1450])
+  expect tab.attribute(css(".water rect[y='16']"), "fill") == "rgb(186 74 56)"
+  expect tab.attribute(css(".water rect[y='40']"), "fill") == "rgb(7 32 68)"
 }

@@ -1,5 +1,6 @@
 import test_tabs { css, role }
-import ./reading { corners, open_lesson, soundings }
+import ./ray { Point }
+import ./reading { corners, mouth_lift, open_lesson, soundings, tip }
 
 with test_tabs
 
@@ -58,4 +59,26 @@ test "a double click doesn't skip the answer or the next question" {
   expect tab.is_visible("Water 1 of 6") and tab.is_visible("Next water")
   tab.double_click("Next water")
   expect tab.is_visible("Water 2 of 6") and tab.is_visible("Smile")
+}
+
+test "the beams that are drawn are the real ones, so they don't trace the answer" {
+  tab = open_lesson("Predict the curl")
+  expect tip(tab, ".beam:first-child") == Point { x: -300.0, depth: 100.0 }
+}
+
+test "a frown is put down to a profile that's too slow" {
+  tab = open_lesson("Predict the curl")
+  tab.click("Smile")
+  tab.click("Next water")
+  tab.click("Frown")
+
+  // The shortfall at each knot is 62, 56, 29, 11, 4 and 2, and the two ends count half: 132 / 5.
+  expect tab.texts(css(".feedback"))[0]
+    .starts_with("You called it. On average the assumed profile is 26.4 m/s too slow.")
+}
+
+test "each button wears the face that it names" {
+  tab = open_lesson("Predict the curl")
+  expect mouth_lift(tab, "[aria-label=Smile]") > 0.0 and mouth_lift(tab, "[aria-label=Frown]") < 0.0
+  expect mouth_lift(tab, "[aria-label=Flat]") == 0.0
 }

@@ -31,3 +31,9 @@ pub fn open_lesson(name: Str) -> BrowserTab {
   tab.click(role(:tab, name))
   tab
 }
+
+// How far the corners of a face's mouth are raised. A level mouth starts at (-13, 8).
+pub fn mouth_lift(tab: BrowserTab, around: Str) -> F64 {
+  path = tab.attribute(css("{around} .mouth"), "d") else panic("{around} has no face")
+  8.0 - number(path.cut('Q').0.replace("M-13 ", ""))
+}
