@@ -26,7 +26,7 @@ test "a handle follows the mouse, and stays where it's let go" {
   (slider, plot) = (tab.bounding_box(handle), tab.bounding_box(chart))
 
   // The chart runs from 1450 to 1550, and this handle starts at 1478.
-  expect (slider.y + slider.height / 2.0).is_near(plot.y + plot.height * 40.0 / 140.0, 1.0)
+  expect (slider.y + slider.height / 2.0).is_near(plot.y + plot.height * 40.0 / 160.0, 1.0)
   tab.point_at(handle, plot.x - slider.x + plot.width * 0.28, slider.height / 2.0)
   tab.pointer_down()
   tab.point_at(handle, plot.x - slider.x + plot.width * 0.9, 200.0)
@@ -63,7 +63,7 @@ fn place_of(tab: BrowserTab, target: Str, half_width: F64) -> Point {
   (sea, box) = (tab.bounding_box(css(".scene .plot")), tab.bounding_box(target))
   Point {
     x: half_width * (2.0 * (box.x + box.width / 2.0 - sea.x) / sea.width - 1.0),
-    depth: 140.0 * (box.y + box.height / 2.0 - sea.y) / sea.height,
+    depth: 160.0 * (box.y + box.height / 2.0 - sea.y) / sea.height,
   }
 }
 

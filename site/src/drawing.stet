@@ -2,8 +2,9 @@
 import ./profile { fastest, slowest }
 import ./ray { Point }
 
-// This is deep enough for the deepest frown.
-pub const deepest = 140
+// The deepest frown reaches about 155 m. That's for an echo that only just comes back in time
+// through the fastest water, when the slowest is assumed.
+pub const deepest = 160
 
 // One pass fits within this many meters of its ship, since sound can't get further in time.
 pub const reach = 390

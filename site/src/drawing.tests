@@ -14,8 +14,13 @@ test "no sounding falls off the picture of one pass" (water: Profile, assumed: P
   expect fits(Swath(sonar.ping(Sea { water }, 0), assumed), reach)
 }
 
-test "the deepest frown fits the picture" {
-  readings = sonar.ping(Sea { water: profile.uniform(fastest) }, 0)
+test "the deepest frowns fit the picture" {
+  water = each(
+    profile.uniform(fastest),
+    Profile([1450, 1525, 1497, 1534, 1550, 1500]),
+    Profile([1519, 1550, 1550, 1550, 1550, 1550]),
+  )
+  readings = sonar.ping(Sea { water }, 0)
   expect fits(Swath(readings, profile.uniform(slowest)), reach)
 }
 

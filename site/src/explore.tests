@@ -9,7 +9,7 @@ test "the chart draws each profile through its own speeds" {
   tab.type("Real speed at 40 m", "1499")
   real = corners(tab, ".profile.real")
   expect real.map(corner => corner.x) == [1520.0, 1506.0, 1499.0, 1468.0, 1464.0, 1462.0, 1462.0]
-  expect real.map(corner => corner.depth) == [0.0, 20.0, 40.0, 60.0, 80.0, 100.0, 140.0]
+  expect real.map(corner => corner.depth) == [0.0, 20.0, 40.0, 60.0, 80.0, 100.0, 160.0]
   expect corners(tab, ".profile.assumed")[2] == Point { x: 1520.0, depth: 40.0 }
   expect tab.texts(css(".handle span")) == ["1520", "1506", "1499", "1468", "1464", "1462"]
 }

@@ -74,6 +74,10 @@ pub view Water(profile: Profile, half_width: Int) {
 pub view Ground(seabed: Seabed, half_width: Int) {
   live surface = drawing.line(outline(seabed, half_width))
 
+  <linearGradient id="sediment" x2="0" y2="1">
+    <stop offset="0" stop-color="#463c31"/>
+    <stop offset="1" stop-color="#17181c"/>
+  </linearGradient>
   <path class="ground" d="{@surface}V{deepest}H{-half_width}Z"/>
   <path class="seabed" d={@surface}/>
 }

@@ -4,7 +4,7 @@
 
 .two-passes .beam { stroke-opacity: 0.2 }
 .two-passes .sounding { stroke-width: clamp(3px, 0.4vw, 6px) }
-.murk { position: absolute; inset: 76% 0 0; background: linear-gradient(transparent, #07131fd0) }
+.murk { position: absolute; inset: 66% 0 0; background: linear-gradient(transparent, #07131fd0) }
 .shared { fill: white; fill-opacity: 0.1; shape-rendering: crispEdges }
 
 .sites { display: flex; margin-bottom: 0.3rem }

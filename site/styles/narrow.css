@@ -13,8 +13,8 @@
   main .step { display: none }
 
   main .stage { grid-template-columns: minmax(0, 1fr) }
-  main .scene { order: -2; grid-template-rows: 3.1rem 12.5rem 1.6rem }
-  main .chart { grid-template-rows: 3rem 14rem 1.6rem; padding-left: 3.4rem; border-top: 1px solid var(--edge) }
+  main .scene { order: -2; grid-template-rows: 3.1rem 13rem 1.6rem }
+  main .chart { grid-template-rows: 3rem 15.5rem 1.6rem; padding-left: 3.4rem; border-top: 1px solid var(--edge) }
   main .chart-title strong { width: auto; margin-right: auto; font-size: inherit }
   main .knot-depth { display: block }
   main .handle input { height: 2rem }

@@ -13,7 +13,7 @@
 
 .mystery {
   position: absolute;
-  top: 82%;
+  top: 78%;
   left: 50%;
   translate: -50% -50%;
   color: var(--assumed);

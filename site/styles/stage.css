@@ -136,7 +136,7 @@
 
 .sky { background: linear-gradient(#16304d, #5b7f9e 80%, #a9b7b8) }
 .water { shape-rendering: crispEdges }
-.stage .scene .plot svg .ground { fill: #2e2a27 }
+.stage .scene .plot svg .ground { fill: url(#sediment) }
 .seabed { stroke: var(--sand); stroke-width: 2 }
 
 .depth-mark { position: absolute; left: 0.5rem; translate: 0 -100%; color: #ffffffc0; pointer-events: none }
