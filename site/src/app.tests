@@ -1,4 +1,4 @@
-import test_tabs { BrowserTab, css, open_tab }
+import test_tabs { BrowserTab, css, open_blank_tab, open_tab }
 import ./ray { Point }
 import ./reading { open_lesson, soundings }
 
@@ -34,6 +34,21 @@ test "a handle follows the mouse, and stays where it's let go" {
   tab.pointer_up()
   tab.point_at(handle, 20.0, slider.height / 2.0)
   expect tab.value(handle) == "1540" and tab.value("Real speed at 60 m") == "1468"
+}
+
+test "a handle follows a finger" {
+  tab = open_blank_tab()
+  tab.add_touch_screen()
+  tab.visit("/")
+  handle = "Real speed at 40 m"
+  (slider, plot) = (tab.bounding_box(handle), tab.bounding_box(css(".chart svg")))
+  tab.finger_down(handle, plot.x - slider.x + plot.width * 0.28, slider.height / 2.0)
+  for share in [0.5, 0.7, 0.9] {
+    tab.finger_move(handle, plot.x - slider.x + plot.width * share, slider.height / 2.0)
+  }
+
+  tab.finger_up()
+  expect tab.texts(css(".handle span"))[2] == "1540"
 }
 
 test "a handle moves by the arrow keys" {
