@@ -22,6 +22,11 @@ pub fn Gap.size(self) -> F64 { (@left - @right).abs() }
 pub type Verdict = apart | too_narrow | disagree | agree
 
 pub type Overlap { pub readonly gaps: List<Gap> }
+  // Each gap is at a station, and they run from left to right, so no station counts twice.
+  claim every gap in @gaps { Station.of(gap.x) is not none }
+  claim every later in 0..@gaps.size {
+    every earlier in 0..later { @gaps[earlier].x < @gaps[later].x }
+  }
 
 // A pass covers the ground between the soundings of two neighboring beams. So it covers nothing
 // beyond its outermost soundings, nor the hole that a lost beam leaves.
@@ -87,6 +92,7 @@ pub fn Overlap.verdict(self) -> Verdict {
     == (@gaps.size * station_spacing >= least_width
       and every gap in @gaps { (gap.left - gap.right).abs() <= tolerance })
   claim (result == :apart) == @gaps.is_empty()
+  claim (result == :too_narrow) == (0 < @gaps.size * station_spacing < least_width)
 
   if @gaps.is_empty() { return :apart }
   if @width() < least_width { return :too_narrow }
@@ -99,4 +105,29 @@ pub fn Overlap.edges_ride_high(self) -> Bool {
   [first, .., last] = @gaps[..] else return false
   middle = F64(first.x + last.x) / 2.0
   @gaps.sum(gap => (F64(gap.x) - middle) * (gap.right - gap.left)) > 0.0
+}
+
+// The rule in README.md's own figures, so that changing a constant above can't loosen it unnoticed.
+pub proof fn agrees_by_the_rule(left: Swath, right: Swath) {
+  spec overlap = Overlap(left, right)
+  spec is_close = every x: Station {
+    if depth_at(left, F64(x)) is some(a) and depth_at(right, F64(x)) is some(b) {
+      (a - b).abs() <= 0.5
+    }
+  }
+
+  claim (overlap.verdict() == :agree) == (overlap.gaps.size >= 40 and is_close)
+}
+
+// The harm would be to pass a survey on a sliver of overlap. The strips around two stations that
+// are 195 m apart reach across 200 m.
+pub proof fn a_sliver_never_agrees(left: Swath, right: Swath, from: Int) {
+  require every x: Station {
+    if covers(left, F64(x)) and covers(right, F64(x)) { from <= x < from + 195 }
+  }
+
+  claim Overlap(left, right).verdict() != :agree
+
+  spec gaps = Overlap(left, right).gaps
+  prove every i in 0..gaps.size { gaps[i].x >= gaps[0].x + 5 * i }
 }

@@ -69,3 +69,25 @@ test "edges ride high when the assumed profile is too fast, even over a slope" {
   expect compare(sea, profile.uniform(1503), 120).edges_ride_high()
   expect not compare(sea, profile.uniform(1497), 120).edges_ride_high()
 }
+
+test "40 stations are enough to judge, and 39 aren't" {
+  // The right swath starts at -99 m, and the left one ends at 101 m or at 99 m.
+  right = Swath(sonar.ping(even_sea, 201), even_sea.water)
+  enough = Overlap(Swath(sonar.ping(even_sea, -199), even_sea.water), right)
+  short = Overlap(Swath(sonar.ping(even_sea, -201), even_sea.water), right)
+  expect enough.gaps.map(gap => gap.x) == List.filled_by(40, i => 5 * i - 95)
+  expect (enough.width(), enough.verdict()) == (200, :agree)
+  expect (short.width(), short.verdict()) == (195, :too_narrow)
+}
+
+test "one gap over half a meter is enough to disagree, wherever it is" {
+  (odd_one, sign) = (each(0, 17, 39), each(-1.0, 1.0))
+  for (size, verdict) in [(0.5, Verdict.agree), (0.501, :disagree)] {
+    gaps = List.filled_by(40, i => {
+      Gap { x: 5 * i, left: 100.0, right: if i == odd_one { 100.0 + sign * size } else { 100.0 } }
+    })
+
+    overlap = Overlap { gaps }
+    expect overlap.verdict() == verdict and overlap.widest_gap()?.x == 5 * odd_one
+  }
+}
