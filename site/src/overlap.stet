@@ -1,4 +1,5 @@
 // Judging two passes against each other. This sees only their soundings, and never the seabed.
+import ./ray { Point }
 import ./sonar { beam_count }
 import ./swath { Swath }
 
@@ -27,6 +28,8 @@ pub type Overlap { pub readonly gaps: List<Gap> }
   claim every later in 0..@gaps.size {
     every earlier in 0..later { @gaps[earlier].x < @gaps[later].x }
   }
+  // No depth is NaN, which would spoil the search for the widest gap.
+  claim every gap in @gaps { gap.left.abs() <= 1002.0 and gap.right.abs() <= 1002.0 }
 
 // A pass covers the ground between the soundings of two neighboring beams. So it covers nothing
 // beyond its outermost soundings, nor the hole that a lost beam leaves.
@@ -38,20 +41,44 @@ spec fn covers(pass: Swath, x: F64) -> Bool {
   }
 }
 
+// Whether a place is on the straight line from a to b, apart from rounding.
+spec fn lies_between(a: Point, b: Point, x: F64, depth: F64) -> Bool {
+  (a.x <= x <= b.x or b.x <= x <= a.x)
+    and min(a.depth, b.depth) - 1e-6 <= depth <= max(a.depth, b.depth) + 1e-6
+    and ((depth - a.depth) * (b.x - a.x) - (b.depth - a.depth) * (x - a.x)).abs() <= 1e-6
+}
+
 // The depth on a straight line between the soundings on either side of x.
 fn depth_at(pass: Swath, x: F64) -> F64? {
   claim (result is not none) == covers(pass, x)
+  claim if result is some(depth) { depth.abs() <= 1002.0 }
+  claim if result is some(depth) {
+    any beam in 1..beam_count {
+      pass.outcomes[beam - 1] is :sounding(a)
+        and pass.outcomes[beam] is :sounding(b)
+        and lies_between(a, b, x, depth)
+    }
+  }
 
   for beam in 1..beam_count {
     :sounding(a) = pass.outcomes[beam - 1] else continue
     :sounding(b) = pass.outcomes[beam] else continue
-    if a.x <= x <= b.x or b.x <= x <= a.x {
-      share = if a.x == b.x { 0.0 } else { (x - a.x) / (b.x - a.x) }
-      return a.depth + (b.depth - a.depth) * share
-    }
+    if a.x <= x <= b.x or b.x <= x <= a.x { return depth_between(a, b, x) }
   }
 
   none
+}
+
+fn depth_between(a: Point, b: Point, x: F64) -> F64 {
+  proved require a.x.abs() <= 700.0 and a.depth.abs() <= 1001.0
+  proved require b.x.abs() <= 700.0 and b.depth.abs() <= 1001.0
+  proved require a.x <= x <= b.x or b.x <= x <= a.x
+  claim lies_between(a, b, x, result) and result.abs() <= 1002.0
+
+  share = if a.x == b.x { 0.0 } else { (x - a.x) / (b.x - a.x) }
+  prove 0.0 <= share <= 1.0
+  prove (share * (b.x - a.x) - (x - a.x)).abs() <= 1e-11
+  a.depth + (b.depth - a.depth) * share
 }
 
 pub fn Overlap.new(left: Swath, right: Swath) -> Overlap {
@@ -85,7 +112,16 @@ pub fn Overlap.new(left: Swath, right: Swath) -> Overlap {
 // Each station stands for the strip of seabed around it.
 pub fn Overlap.width(self) -> Int { @gaps.size * station_spacing }
 
-pub fn Overlap.widest_gap(self) -> Gap? { @gaps.max_by(gap => gap.size()) }
+pub fn Overlap.widest_gap(self) -> Gap? {
+  claim (result is none) == @gaps.is_empty()
+  claim if result is some(widest) {
+    @gaps.has(widest) and every gap in @gaps {
+      (gap.left - gap.right).abs() <= (widest.left - widest.right).abs()
+    }
+  }
+
+  @gaps.max_by(gap => gap.size())
+}
 
 pub fn Overlap.verdict(self) -> Verdict {
   claim (result == :agree)
@@ -105,6 +141,11 @@ pub fn Overlap.edges_ride_high(self) -> Bool {
   [first, .., last] = @gaps[..] else return false
   middle = F64(first.x + last.x) / 2.0
   @gaps.sum(gap => (F64(gap.x) - middle) * (gap.right - gap.left)) > 0.0
+}
+
+// The stations go on as far as any pass can, so none of an overlap is left out for lack of them.
+pub proof fn stations_span_every_pass(pass: Swath, x: F64) {
+  claim if covers(pass, x) { x.abs() <= F64(farthest_station) }
 }
 
 // The rule in README.md's own figures, so that changing a constant above can't loosen it unnoticed.

@@ -91,3 +91,9 @@ test "one gap over half a meter is enough to disagree, wherever it is" {
     expect overlap.verdict() == verdict and overlap.widest_gap()?.x == 5 * odd_one
   }
 }
+
+test "a depth is read off the line between two soundings, whichever comes first" {
+  (a, b) = (Point { x: 10.0, depth: 100.0 }, Point { x: 18.0, depth: 96.0 })
+  expect depth_between(a, b, 12.0) == 99.0 and depth_between(b, a, 12.0) == 99.0
+  expect depth_between(a, a, 10.0) == 100.0
+}

@@ -25,17 +25,18 @@ pub data Launch { ship_x: ShipX, slowness: F64 }
 // A ray has a point for each step of its way down. It ends early if it levels out and turns back.
 pub type Ray { pub readonly points: List<Point> }
   claim 1 <= @points.size <= most_steps + 1
-  claim every point in @points { point.x.abs() <= 1000.0 and point.depth.abs() <= 1000.0 }
+  claim every point in @points { point.x.abs() <= 699.0 and point.depth.abs() <= 1000.0 }
   claim every i in 1..@points.size { @points[i].is_within(2.0, @points[i - 1]) }
 
 pub fn trace(profile: Profile, launch: Launch) -> Ray {
+  claim never panics
   claim result.points[0] == Point { x: F64(launch.ship_x), depth: 0.0 }
 
   var here = Point { x: F64(launch.ship_x), depth: 0.0 }
   var points: List<Point> = [here]
   for steps in 0..most_steps {
     invariant points.size == steps + 1 and identical(points[steps], here)
-    invariant here.x.abs() <= 300.0 + 2.0 * F64(steps) and here.depth.abs() <= 2.0 * F64(steps)
+    invariant here.x.abs() <= 300.0 + 1.59 * F64(steps) and here.depth.abs() <= 2.0 * F64(steps)
 
     here = step_from(here, profile, launch.slowness) else break
     points.push(here)
@@ -46,7 +47,7 @@ pub fn trace(profile: Profile, launch: Launch) -> Ray {
 
 fn step_from(here: Point, profile: Profile, slowness: F64) -> Point? {
   require here.x.abs() <= 1000.0, here.depth.abs() <= 1000.0
-  claim if result is some(next) { next.is_within(1.7, here) }
+  claim if result is some(next) { next.is_within(1.57, here) }
 
   // Going by the speed halfway along the step is far more exact than going by that at its start.
   (_, rough_drop) = try stride(profile.speed_at(here.depth), slowness)
@@ -57,7 +58,7 @@ fn step_from(here: Point, profile: Profile, slowness: F64) -> Point? {
 // How far across and down a ray goes in one step, or none if it can't enter water this fast.
 fn stride(speed: F64, slowness: F64) -> (F64, F64)? {
   require 1449.0 <= speed <= 1551.0
-  claim if result is some((across, down)) { across.abs() <= 1.6 and down.abs() <= 1.6 }
+  claim if result is some((across, down)) { across.abs() <= 1.56 and down.abs() <= 1.56 }
 
   sine = slowness * speed
   if not (sine.abs() < 1.0) { return none }
@@ -72,6 +73,7 @@ pub fn Ray.turns_back(self) -> Bool { @points.size <= most_steps }
 // Where the sound is at this time.
 pub fn Ray.at(self, time: Int) -> Point {
   require 0 <= time <= @duration()
+  claim result.x.abs() <= 700.0 and result.depth.abs() <= 1001.0
 
   (step, rest) = (time / step_time, time % step_time)
   if rest == 0 { return @points[step] }

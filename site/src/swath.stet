@@ -16,9 +16,16 @@ pub data LostBeam { key beam: Beam, loss: Loss }
 
 pub type Swath { pub readonly outcomes: List<Outcome> }
   claim @outcomes.size == beam_count
+  // Every sounding is a real number of meters away, and is among the stations.
+  claim every outcome in @outcomes {
+    if outcome is :sounding(point) { point.x.abs() <= 700.0 and point.depth.abs() <= 1001.0 }
+  }
 
 // Follows the beam through the assumed water for as long as its echo took.
 pub fn place(reading: Reading, assumed: Profile) -> Outcome {
+  claim never panics
+  claim if result is :sounding(point) { point.x.abs() <= 700.0 and point.depth.abs() <= 1001.0 }
+
   match reading.echo {
     :turned_back => :lost(:turned_back)
     :out_of_range => :lost(:out_of_range)
