@@ -16,14 +16,32 @@ pub type Spacing = Int where closest <= it <= farthest and it % spacing_step == 
 
 pub data Pass { ship_x: ShipX, readings: List<Reading>, swath: Swath }
 
+// A pass's echoes come from the real sea, and are placed with the assumed profile.
+spec fn is_run_from(pass: Pass, ship_x: ShipX, sea: Sea, assumed: Profile) -> Bool {
+  pass.ship_x == ship_x
+    and identical(pass.readings, sonar.ping(sea, ship_x))
+    and identical(pass.swath, Swath(pass.readings, assumed))
+}
+
 fn run_pass(sea: Sea, ship_x: ShipX, assumed: Profile) -> Pass {
+  claim is_run_from(result, ship_x, sea, assumed)
+
   readings = sonar.ping(sea, ship_x)
   Pass { ship_x, readings, swath: Swath(readings, assumed) }
 }
 
 pub data Survey { left: Pass, right: Pass, overlap: Overlap }
 
+// The passes are to either side of the middle, and it's those two that are compared.
+spec fn is_survey_of(survey: Survey, sea: Sea, spacing: Spacing, assumed: Profile) -> Bool {
+  is_run_from(survey.left, -spacing / 2, sea, assumed)
+    and is_run_from(survey.right, spacing / 2, sea, assumed)
+    and identical(survey.overlap, Overlap(survey.left.swath, survey.right.swath))
+}
+
 fn run_survey(sea: Sea, spacing: Spacing, assumed: Profile) -> Survey {
+  claim is_survey_of(result, sea, spacing, assumed)
+
   (left, right) = (run_pass(sea, -spacing / 2, assumed), run_pass(sea, spacing / 2, assumed))
   overlap = Overlap(left.swath, right.swath)
   Survey { left, right, overlap }
@@ -42,9 +60,29 @@ pub type Job {
     run_survey(@site.sea, @spacing, @assumed).overlap.verdict() == :agree
   }
 
-pub fn Job.new(site: Site) -> Job { Job { site, assumed: site.stale } }
+pub fn Job.new(site: Site) -> Job {
+  claim identical(result.site, site) and result.assumed == site.stale and result.stage == :working
 
-pub fn Job.survey(self) -> Survey { run_survey(@site.sea, @spacing, @assumed) }
+  Job { site, assumed: site.stale }
+}
+
+pub fn Job.survey(self) -> Survey {
+  claim is_survey_of(result, @site.sea, @spacing, @assumed)
+
+  run_survey(@site.sea, @spacing, @assumed)
+}
+
+// The harm would be to sign off passes that can't help agreeing, because they're on one line or
+// were placed with something other than the trainee's profile.
+pub proof fn sign_off_is_earned(job: Job) {
+  require job.stage == :signed_off
+
+  spec survey = job.survey()
+  spec left = Swath(sonar.ping(job.site.sea, survey.left.ship_x), job.assumed)
+  spec right = Swath(sonar.ping(job.site.sea, survey.right.ship_x), job.assumed)
+  claim survey.right.ship_x - survey.left.ship_x == job.spacing and job.spacing >= 160
+  claim Overlap(left, right).verdict() == :agree
+}
 
 // The real sea, once the trainee may see it.
 pub fn Job.revealed_sea(self) -> Sea? {
@@ -52,10 +90,20 @@ pub fn Job.revealed_sea(self) -> Sea? {
 }
 
 pub fn Job.assume(edit self, profile: Profile) {
+  claim identical(
+    self,
+    if old @stage == :signed_off { old self } else { Job { ..old self, assumed: profile } },
+  )
+
   if @stage != :signed_off { @assumed = profile }
 }
 
 pub fn Job.space(edit self, spacing: Spacing) {
+  claim identical(
+    self,
+    if old @stage == :signed_off { old self } else { Job { ..old self, spacing } },
+  )
+
   if @stage != :signed_off { @spacing = spacing }
 }
 
@@ -66,10 +114,15 @@ pub fn Job.sign_off(edit self) {
     @stage == old @stage
   }
 
+  claim identical(@site, old @site) and @assumed == old @assumed and @spacing == old @spacing
+
   if @stage == :working and @survey().overlap.verdict() == :agree { @stage = :signed_off }
 }
 
 pub fn Job.give_up(edit self) {
+  claim @stage == if old @stage == :signed_off { :signed_off } else { :given_up }
+  claim identical(@site, old @site) and @assumed == old @assumed and @spacing == old @spacing
+
   if @stage == :working { @stage = :given_up }
 }
 
