@@ -2,8 +2,13 @@ import site
 import widgets/tabs
 import ./agree { Agree }
 import ./explore { Explore }
+import ./job
 import ./predict { Predict }
 import ./primer { Primer }
+
+// Only lesson 3's two buttons end a job, so no view can peek at the sea by ending a copy of one.
+claim never uses job.Job.give_up except [agree.give_up]
+claim never uses job.Job.sign_off except [agree.sign_off]
 
 const config = site.Config { base: "./" }
 

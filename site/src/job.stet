@@ -57,7 +57,7 @@ pub type Job {
   pub readonly stage: Stage = :working,
 }
   claim if @stage == :signed_off {
-    run_survey(@site.sea, @spacing, @assumed).overlap.verdict() == :agree
+    run_survey(@site.real_sea(), @spacing, @assumed).overlap.verdict() == :agree
   }
 
 pub fn Job.new(site: Site) -> Job {
@@ -67,9 +67,9 @@ pub fn Job.new(site: Site) -> Job {
 }
 
 pub fn Job.survey(self) -> Survey {
-  claim is_survey_of(result, @site.sea, @spacing, @assumed)
+  claim is_survey_of(result, @site.real_sea(), @spacing, @assumed)
 
-  run_survey(@site.sea, @spacing, @assumed)
+  run_survey(@site.real_sea(), @spacing, @assumed)
 }
 
 // The harm would be to sign off passes that can't help agreeing, because they're on one line or
@@ -78,15 +78,29 @@ pub proof fn sign_off_is_earned(job: Job) {
   require job.stage == :signed_off
 
   spec survey = job.survey()
-  spec left = Swath(sonar.ping(job.site.sea, survey.left.ship_x), job.assumed)
-  spec right = Swath(sonar.ping(job.site.sea, survey.right.ship_x), job.assumed)
+  spec left = Swath(sonar.ping(job.site.real_sea(), survey.left.ship_x), job.assumed)
+  spec right = Swath(sonar.ping(job.site.real_sea(), survey.right.ship_x), job.assumed)
   claim survey.right.ship_x - survey.left.ship_x == job.spacing and job.spacing >= 160
   claim Overlap(left, right).verdict() == :agree
 }
 
 // The real sea, once the trainee may see it.
 pub fn Job.revealed_sea(self) -> Sea? {
-  if @stage == :working { none } else { @site.sea }
+  claim (result is not none) == (@stage is :signed_off | :given_up)
+  claim if result is some(sea) { identical(sea, @site.real_sea()) }
+
+  if @stage == :working { none } else { @site.real_sea() }
+}
+
+// Two seas that give the same echoes can't be told apart, by the trainee or by the judge.
+pub proof fn only_echoes_show(a: Job, b: Job) {
+  require a.stage == :working, b.stage == :working, a.assumed == b.assumed, a.spacing == b.spacing
+  require every ship_x in [-a.spacing / 2, a.spacing / 2] {
+    identical(sonar.ping(a.site.real_sea(), ship_x), sonar.ping(b.site.real_sea(), ship_x))
+  }
+
+  claim identical(a.survey(), b.survey())
+  claim identical(a.revealed_sea(), b.revealed_sea())
 }
 
 pub fn Job.assume(edit self, profile: Profile) {

@@ -14,11 +14,11 @@ test "each site starts with too little overlap, and disagrees once there's enoug
 
 test "the true profile agrees at every spacing that overlaps enough" {
   var job = Job(sites.all[each(0..3)])
-  job.assume(job.site.sea.water)
+  job.assume(job.site.real_sea().water)
   for spacing in closest..=farthest by spacing_step {
     job.space(spacing)
     expect verdict(job) == :agree or (spacing > 240 and verdict(job) != :disagree)
-    expect job.survey().worst_error(job.site.sea) < 0.005
+    expect job.survey().worst_error(job.site.real_sea()) < 0.005
   }
 }
 
@@ -45,7 +45,7 @@ test "passes that agree are near the real seabed, even with an odd profile" (
   offsets: [Offset; knot_count],
   spacing: Spacing,
 ) {
-  var job = Job(sites.all[number]), odd = copy sites.all[number].sea.water
+  var job = Job(sites.all[number]), odd = copy sites.all[number].real_sea().water
   for knot, offset in offsets {
     odd.speeds[knot] = min(odd.speeds[knot] + offset, profile.fastest)
   }
@@ -57,13 +57,13 @@ test "passes that agree are near the real seabed, even with an odd profile" (
   expect worst_error_in_overlap(job) < 1.5
 
   // The valley's rims are far shallower than its overlap, which the next test is about.
-  if job.site.name != "Old valley" { expect job.survey().worst_error(job.site.sea) < 1.5 }
+  if job.site.name != "Old valley" { expect job.survey().worst_error(job.site.real_sea()) < 1.5 }
 }
 
 fn worst_error_in_overlap(job: Job) -> F64 {
   var worst = 0.0
   for gap in job.survey().overlap.gaps {
-    real = job.site.sea.seabed.depth_at(F64(gap.x))
+    real = job.site.real_sea().seabed.depth_at(F64(gap.x))
     worst = max(worst, max((gap.left - real).abs(), (gap.right - real).abs()))
   }
 
@@ -75,7 +75,7 @@ test "passes can agree while soundings outside their overlap are wrong" {
   job.assume(Profile([1536, 1504, 1529, 1525, 1459, 1453]))
   job.space(340)
   expect verdict(job) == :agree and worst_error_in_overlap(job) < 1.0
-  expect job.survey().worst_error(job.site.sea) > 3.0
+  expect job.survey().worst_error(job.site.real_sea()) > 3.0
 }
 
 test "a job is signed off only when its passes agree, and is then fixed" {
@@ -84,19 +84,21 @@ test "a job is signed off only when its passes agree, and is then fixed" {
   job.sign_off()
   expect job.stage == :working and job.revealed_sea() is none
 
-  job.assume(job.site.sea.water)
+  job.assume(job.site.real_sea().water)
   job.sign_off()
   job.assume(job.site.stale)
   job.space(400)
   job.give_up()
-  expect job.stage == :signed_off and job.assumed == job.site.sea.water and job.spacing == 240
+  expect job.stage == :signed_off
+    and job.assumed == job.site.real_sea().water
+    and job.spacing == 240
 }
 
 test "a job can't be signed off once its sea has been seen" {
   var job = Job(sites.all[0])
   job.give_up()
   job.space(240)
-  job.assume(job.site.sea.water)
+  job.assume(job.site.real_sea().water)
   job.sign_off()
   expect verdict(job) == :agree and job.stage == :given_up
 }

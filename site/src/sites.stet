@@ -3,7 +3,16 @@ import ./profile { Profile }
 import ./seabed { Mound, Seabed }
 import ./sonar { Sea }
 
-pub data Site { name: Text, story: Text, moral: Text, sea: Sea, stale: Profile }
+// The sea is private, since package.stet can limit who calls a function but not who reads a field.
+pub type Site {
+  pub readonly name: Text,
+  pub readonly story: Text,
+  pub readonly moral: Text,
+  sea: Sea,
+  pub readonly stale: Profile,
+}
+
+pub fn Site.real_sea(self) -> Sea { @sea }
 
 pub const all: List<Site> = [
   Site {
