@@ -37,3 +37,30 @@ pub fn mouth_lift(tab: BrowserTab, around: Str) -> F64 {
   path = tab.attribute(css("{around} .mouth"), "d") else panic("{around} has no face")
   8.0 - number(path.cut('Q').0.replace("M-13 ", ""))
 }
+
+const telling_attributes = [
+  "class",
+  "style",
+  "d",
+  "fill",
+  "x",
+  "y",
+  "width",
+  "height",
+  "viewBox",
+  "title",
+  "aria-label",
+]
+
+// A line for each element under a selector, whether or not it shows, with how it's drawn and named.
+// It doesn't look inside those that match `closed`.
+pub fn elements(tab: BrowserTab, selector: Str, closed: Str) -> List<Text> {
+  values = telling_attributes.map(name => tab.attribute(css(selector), name) else "")
+  var lines: List<Text> = [values.join(" | ")]
+  if tab.count(css("{selector}:is({closed})")) > 0 { return lines }
+  for number in 1..=tab.count(css("{selector} > *")) {
+    lines.append(elements(tab, "{selector} > :nth-child({number})", closed))
+  }
+
+  lines
+}
