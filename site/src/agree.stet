@@ -5,7 +5,7 @@ import ./fan
 import ./gaps { GapChart }
 import ./job { Job, Spacing }
 import ./overlap { station_spacing }
-import ./result { Tally }
+import ./result { PassTally }
 import ./scene { Fan, Ground, Legend, Scene, Ship, Soundings, Water }
 import ./sites
 import ./sonar { Sea }
@@ -49,8 +49,8 @@ pub view Agree() {
     <Verdict overlap={@survey.overlap}/>
     if @current.revealed_sea() is some(sea) { <Debrief sea={sea}/> } else { <Decision/> }
     <div>
-      <Tally name="Left pass" pass={@survey.left.swath}/>
-      <Tally name="Right pass" pass={@survey.right.swath}/>
+      <PassTally pass={@survey.left}/>
+      <PassTally pass={@survey.right}/>
     </div>
   </div>
 }

@@ -134,3 +134,10 @@ test "each fan leaves its own ship" {
   expect corners(tab, ".fan.left-pass .beam:first-child")[0] == Point { x: -120.0, depth: 0.0 }
   expect corners(tab, ".fan.right-pass .beam:first-child")[0] == Point { x: 120.0, depth: 0.0 }
 }
+
+test "each pass has its own tally, the left one first" {
+  tab = open_overlapped()
+  expect tab.texts(css(".tally p, .tally li"))
+    == ["Left pass: 61 soundings, 0 lost", "Right pass: 61 soundings, 0 lost"]
+  for side in ["left", "right"] { expect tab.count(css(".{side}-pass .sounding")) == 61 }
+}

@@ -102,3 +102,14 @@ test "a job can't be signed off once its sea has been seen" {
   job.sign_off()
   expect verdict(job) == :agree and job.stage == :given_up
 }
+
+test "a lost beam counts against the pass that lost it" {
+  var job = Job(sites.trench)
+  job.space(240)
+  survey = job.survey()
+
+  // Sound goes 375 m in time. The ninth beam ends 155 m down where the seabed is at 159 m, and the
+  // tenth would end 161 m down where it's at 158 m.
+  expect survey.left.ship_x == -120 and survey.right.swath.lost_beams().is_empty()
+  expect survey.left.swath.lost_beams().map(lost => lost.beam) == List.filled_by(9, beam => beam)
+}
