@@ -32,6 +32,9 @@ pub fn launch(water: Profile, ship_x: ShipX, beam: Beam) -> Launch {
 }
 
 pub fn read_beam(sea: Sea, ship_x: ShipX, beam: Beam) -> Reading {
+  claim result.launch.ship_x == ship_x
+  claim result.echo == listen(ray.trace(sea.water, result.launch), sea.seabed)
+
   aimed = launch(sea.water, ship_x, beam)
   Reading { launch: aimed, echo: listen(ray.trace(sea.water, aimed), sea.seabed) }
 }
@@ -58,6 +61,16 @@ pub fn listen(path: Ray, seabed: Seabed) -> Echo {
     result is :heard(_)
   }
 
+  // The echo is from the first strike, and not from something further on.
+  claim if result is :heard(time) {
+    every step, point in path.points {
+      if step * step_time < time { not seabed.covers(point) }
+    }
+  }
+
+  // A beam is out of range only if it was still going down after a quarter of a second.
+  claim if result is not :heard(_) { (result == :out_of_range) == (path.duration() == 250_000) }
+
   match path.points.find_where(point => seabed.covers(point)) {
     some(step) if step > 0 => :heard(time_of_strike(path, seabed, step))
     else => if path.turns_back() { :turned_back } else { :out_of_range }
@@ -68,11 +81,11 @@ pub fn listen(path: Ray, seabed: Seabed) -> Echo {
 fn time_of_strike(path: Ray, seabed: Seabed, step: Int) -> Int {
   require 1 <= step < path.points.size
   proved require seabed.covers(path.points[step]) and not seabed.covers(path.points[step - 1])
-  claim strikes(path, seabed, result)
+  claim strikes(path, seabed, result) and result <= step * step_time
 
   var early = (step - 1) * step_time, late = step * step_time
   while late - early > 1 {
-    invariant 0 <= early < late <= path.duration()
+    invariant 0 <= early < late <= step * step_time
     invariant seabed.covers(path.at(late)) and not seabed.covers(path.at(early))
 
     middle = (early + late) / 2

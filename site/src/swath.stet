@@ -26,6 +26,18 @@ pub fn place(reading: Reading, assumed: Profile) -> Outcome {
   claim never panics
   claim if result is :sounding(point) { point.x.abs() <= 700.0 and point.depth.abs() <= 1001.0 }
 
+  // A beam is lost for the reason that's given.
+  claim (result == :lost(:turned_back)) == (reading.echo == :turned_back)
+  claim (result == :lost(:out_of_range)) == (reading.echo == :out_of_range)
+  claim if reading.echo is :heard(time) {
+    spec path = ray.trace(assumed, reading.launch)
+    if 0 <= time <= path.duration() {
+      identical(result, :sounding(path.at(time)))
+    } else {
+      result == :lost(:unplaced)
+    }
+  }
+
   match reading.echo {
     :turned_back => :lost(:turned_back)
     :out_of_range => :lost(:out_of_range)
@@ -97,8 +109,10 @@ pub proof fn true_profile_finds_the_seabed(sea: Sea, ship_x: ShipX, beam: Beam) 
   spec outcome = Swath(readings, sea.water).outcomes[beam]
   claim (outcome is :sounding(_)) == (readings[beam].echo is :heard(_))
   claim if outcome is :sounding(point) {
-    sea.seabed.covers(point) and any nearby: Point {
-      point.is_within(0.01, nearby) and not sea.seabed.covers(nearby)
+    point.depth >= sea.seabed.depth_at(point.x) and any nearby: Point {
+      (point.x - nearby.x).abs() <= 0.01
+        and (point.depth - nearby.depth).abs() <= 0.01
+        and not (nearby.depth >= sea.seabed.depth_at(nearby.x))
     }
   }
 
