@@ -28,15 +28,23 @@ pub type Ray { pub readonly points: List<Point> }
   claim every point in @points { point.x.abs() <= 699.0 and point.depth.abs() <= 1000.0 }
   claim every i in 1..@points.size { @points[i].is_within(2.0, @points[i - 1]) }
 
+// Such a ray stays within 51° of the vertical in even the fastest water. Any that sets out within
+// 45° is one.
+pub spec fn is_steep(slowness: F64) -> Bool { slowness.abs() <= 0.0005 }
+
 pub fn trace(profile: Profile, launch: Launch) -> Ray {
   claim never panics
   claim result.points[0] == Point { x: F64(launch.ship_x), depth: 0.0 }
+  claim if is_steep(launch.slowness) {
+    result.points.size == most_steps + 1 and result.points[most_steps].depth >= 200.0
+  }
 
   var here = Point { x: F64(launch.ship_x), depth: 0.0 }
   var points: List<Point> = [here]
   for steps in 0..most_steps {
     invariant points.size == steps + 1 and identical(points[steps], here)
     invariant here.x.abs() <= 300.0 + 1.59 * F64(steps) and here.depth.abs() <= 2.0 * F64(steps)
+    invariant if is_steep(launch.slowness) { here.depth >= 0.81 * F64(steps) }
 
     here = step_from(here, profile, launch.slowness) else break
     points.push(here)
@@ -48,6 +56,7 @@ pub fn trace(profile: Profile, launch: Launch) -> Ray {
 fn step_from(here: Point, profile: Profile, slowness: F64) -> Point? {
   require here.x.abs() <= 1000.0, here.depth.abs() <= 1000.0
   claim if result is some(next) { next.is_within(1.57, here) }
+  claim if is_steep(slowness) { result is some(next) and next.depth >= here.depth + 0.84 }
 
   // Going by the speed halfway along the step is far more exact than going by that at its start.
   (_, rough_drop) = try stride(profile.speed_at(here.depth), slowness)
@@ -59,6 +68,7 @@ fn step_from(here: Point, profile: Profile, slowness: F64) -> Point? {
 fn stride(speed: F64, slowness: F64) -> (F64, F64)? {
   require 1449.0 <= speed <= 1551.0
   claim if result is some((across, down)) { across.abs() <= 1.56 and down.abs() <= 1.56 }
+  claim if is_steep(slowness) { result is some((_, down)) and down >= 0.85 }
 
   sine = slowness * speed
   if not (sine.abs() < 1.0) { return none }

@@ -31,3 +31,12 @@ test "fast water below slow water turns the outer beams back" {
   expect readings[4].echo == :out_of_range
   expect readings[middle_beam].echo is :heard(_)
 }
+
+// swath.stet proves that a beam this steep is never lost.
+test "the beams within 45° of the vertical are steep in any water" {
+  for speed in profile.slowest..=profile.fastest {
+    for beam in 20..=40 {
+      expect launch(profile.uniform(speed), 0, beam).slowness.abs() <= 0.0005
+    }
+  }
+}

@@ -123,3 +123,17 @@ pub proof fn true_profile_finds_the_seabed(sea: Sea, ship_x: ShipX, beam: Beam) 
       and not sea.seabed.covers(path.at(time - 1))
   }
 }
+
+// The harm would be a sonar that kept the rules above by losing every beam. If the seabed is under
+// the surface and no more than 200 m down, a steep beam gives a sounding whatever is assumed.
+pub proof fn steep_beams_are_never_lost(sea: Sea, ship_x: ShipX, beam: Beam, assumed: Profile) {
+  spec readings = sonar.ping(sea, ship_x)
+
+  require every x: F64 {
+    if x.abs() <= 700.0 { 0.0 < sea.seabed.depth_at(x) <= 200.0 }
+  }
+
+  claim if ray.is_steep(readings[beam].launch.slowness) {
+    Swath(readings, assumed).outcomes[beam] is :sounding(_)
+  }
+}
