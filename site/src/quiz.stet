@@ -36,7 +36,11 @@ pub fn Quiz.new(questions: List<Question>) -> Quiz {
 pub fn Quiz.question(self) -> Question { @questions[@position] }
 
 // This is none until the current question has been answered.
-pub fn Quiz.guess(self) -> Guess? { @guesses.get(@position) }
+pub fn Quiz.guess(self) -> Guess? {
+  claim if @guesses.size > @position { result == @guesses[@position] } else { result is none }
+
+  @guesses.get(@position)
+}
 
 pub fn Quiz.is_over(self) -> Bool { @guesses.size == @questions.size }
 
@@ -50,13 +54,16 @@ pub fn Quiz.predict(edit self, predicted: Curl) {
     @guesses == old @guesses
   }
 
+  claim @position == old @position and @questions == old @questions
+
   if @guess() is none {
     @guesses.push(Guess { predicted, answer: @question().answer() })
   }
 }
 
 pub fn Quiz.advance(edit self) {
-  claim @guesses == old @guesses
+  claim @guesses == old @guesses and @questions == old @questions
+  claim @position == min(@guesses.size, @questions.size - 1)
 
   if @guess() is not none and not @is_over() { @position += 1 }
 }
