@@ -70,6 +70,19 @@ fn worst_error_in_overlap(job: Job) -> F64 {
   worst
 }
 
+// Random profiles seldom agree. These are the worst that a hill climb over all speeds found.
+test "passes that agree by the oddest profiles are near the seabed where they overlap" {
+  (number, spacing, speeds) = each(
+    (0, 300, Profile([1520, 1451, 1450, 1450, 1518, 1549])),
+    (1, 240, Profile([1550, 1550, 1507, 1451, 1480, 1493])),
+    (2, 300, Profile([1550, 1550, 1457, 1451, 1478, 1533])),
+  )
+  var job = Job(sites.all[number])
+  job.assume(speeds)
+  job.space(spacing)
+  expect verdict(job) == :agree and worst_error_in_overlap(job) < 1.5
+}
+
 test "passes can agree while soundings outside their overlap are wrong" {
   var job = Job(sites.all[2])
   job.assume(Profile([1536, 1504, 1529, 1525, 1459, 1453]))
