@@ -88,6 +88,7 @@ test "a signed survey is locked until it's started over" {
   tab.double_click("Sign off the survey")
   expect tab.texts(css(".debrief b")) == ["Signed off."] and tab.count(css(".handle")) == 0
   expect tab.is_disabled("Distance between passes") and tab.is_disabled("+5")
+  expect not tab.has_text(css(".debrief"), "can't vouch for soundings outside the overlap")
 
   tab.click("Start this site over")
   expect tab.value("Assumed speed at 0 m") == "1524"
@@ -140,4 +141,48 @@ test "each pass has its own tally, the left one first" {
   expect tab.texts(css(".tally p, .tally li"))
     == ["Left pass: 61 soundings, 0 lost", "Right pass: 61 soundings, 0 lost"]
   for side in ["left", "right"] { expect tab.count(css(".{side}-pass .sounding")) == 61 }
+}
+
+// By a separate program with 5 mm layers, the first overlap is from -53.1 m to 53.9 m. The second
+// is from -145.3 m to 150.7 m, and its widest gap is 0.287 m.
+test "a narrow overlap and an agreeing one are given with their own figures" {
+  tab = open_lesson("Match two passes")
+  tab.type("Distance between passes", "440")
+  expect tab.texts(css(".spacing b, .verdict p"))
+    == ["440 m", "They share 105 m of seabed, and need 200 m. Bring them closer together."]
+
+  tab.type("Distance between passes", "240")
+  set_profile(tab, "Assumed", [1509, 1503, 1489, 1480, 1477, 1476])
+  expect tab.texts(css(".spacing b, .verdict p"))
+    == ["240 m", "They share 300 m of seabed, and are never more than 0.29 m apart."]
+}
+
+test "the keys say which pass is which, and which way a gap points" {
+  tab = open_overlapped()
+  expect tab.texts(css(".key.left-pass")) == ["Left pass"]
+    and tab.texts(css(".key.right-pass")) == ["Right pass"]
+
+  // At the right of the overlap, the left pass's edge is the shallower, and the bar points up.
+  expect tip(tab, ".gap:last-of-type").depth < 0.0
+  expect tab.texts(css(".gap-label.top")) == ["Left pass shallower"]
+    and tab.texts(css(".gap-label.bottom")) == ["Right pass shallower"]
+}
+
+test "the gap chart is tall enough for its widest gap" {
+  tab = open_overlapped()
+  frame = tab.attribute(css(".gap-chart svg"), "viewBox") else panic("the chart has no frame")
+  [_, top, _, height] =
+    frame.words().list().filter_map(word => word.to_float()) else panic("bad frame")
+  expect top < -8.35 and top + height > 8.23
+}
+
+test "starting a later site over keeps that site" {
+  tab = open_lesson("Match two passes")
+  tab.click("Old valley")
+  tab.click("+5")
+  tab.click("Give up and look")
+  tab.click("Start this site over")
+  expect tab.texts(css(".sites button")) == ["Cable route", "Sand banks", "Old valley"]
+  expect tab.name_of(css(".chart svg"))
+    .ends_with("Real: hidden. Assumed: 1510, 1496, 1482, 1474, 1472, 1472.")
 }

@@ -31,3 +31,11 @@ test "a lost beam has a row that says why, and no depth" {
     "2 | −71.0 | – | – | – | Lost: no echo came back in time",
   ]
 }
+
+test "the log goes on to the last beam" {
+  tab = open_tab("/")
+  tab.click("Show the log of all 61 beams")
+  tab.click("Beam")
+  tab.click("Beam")
+  expect first_rows(tab, 2).map(row => row.cut(' ').0) == ["61", "60"]
+}

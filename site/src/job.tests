@@ -126,3 +126,19 @@ test "a lost beam counts against the pass that lost it" {
   expect survey.left.ship_x == -120 and survey.right.swath.lost_beams().is_empty()
   expect survey.left.swath.lost_beams().map(lost => lost.beam) == List.filled_by(9, beam => beam)
 }
+
+test "the worst error is looked for in both passes, above the seabed and below it" {
+  sea = Sea { water: profile.uniform(1500) }
+
+  // The edges come out at 81.37 m and at 114.14 m, as swath.tests and explore.tests work out.
+  (speed, error) = each((1530, 18.63), (1470, 14.14))
+  (true_one, wrong_one) = (sea.water, profile.uniform(speed))
+  (left, right) = each((true_one, wrong_one), (wrong_one, true_one))
+  survey = Survey {
+    ..run_survey(sea, 240, true_one),
+    left: run_pass(sea, -120, left),
+    right: run_pass(sea, 120, right),
+  }
+
+  expect survey.worst_error(sea).is_near(error, 0.01)
+}

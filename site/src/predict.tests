@@ -82,3 +82,13 @@ test "each button wears the face that it names" {
   expect mouth_lift(tab, "[aria-label=Smile]") > 0.0 and mouth_lift(tab, "[aria-label=Frown]") < 0.0
   expect mouth_lift(tab, "[aria-label=Flat]") == 0.0
 }
+
+test "every beam of an answered question is drawn as a sounding or counted as lost" {
+  tab = open_lesson("Predict the curl")
+  for number in 0..6 {
+    if number > 0 { tab.click("Next water") }
+    tab.click("Flat")
+    drawn = tab.count(css(".sounding"))
+    expect tab.texts(css(".tally p")) == ["61 beams: {drawn} soundings, {61 - drawn} lost"]
+  }
+}
