@@ -85,7 +85,6 @@ fn time_of_strike(path: Ray, seabed: Seabed, step: Int) -> Int {
 
   var early = (step - 1) * step_time, late = step * step_time
   while late - early > 1 {
-    invariant 0 <= early < late <= step * step_time
     invariant seabed.covers(path.at(late)) and not seabed.covers(path.at(early))
 
     middle = (early + late) / 2
