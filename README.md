@@ -11,26 +11,38 @@ The handles also work by touch and by the arrow keys. Nothing is saved, so a rel
 It's written in Stet, whose pages are experimental. It has only been tried in Chromium.
 
     stet run --watch    # serves it at http://127.0.0.1:8080 (needs Node 22.15 or later)
-    stet test           # runs the tests, some of them in Chromium
+    stet test --scripts # runs the tests, some of them in Chromium
     stet prove          # proves the claims
     stet release        # writes the site to site/dist
 
 ## The rules that it keeps
 
 **Each beam yields exactly one sounding, or is listed as lost.**
-- Proved: every beam is in a pass's list of soundings or its list of lost beams, once, and never in both (swath.stet).
-- Only tested: that the page draws and lists those, with the right reason for each loss.
+- Proved: every beam is in a pass's list of soundings or its list of lost beams, once, and never in both. A lost beam's reason fits what happened to its traced path (swath.stet, sonar.stet).
+- Proved: a steep beam is never lost, whatever is assumed, if the seabed is under water and no more than 200 m down (swath.stet).
+- Only tested: that the beams within 45° of the vertical count as steep, and that the page draws, counts and lists what's in those lists. No site in lesson 3 loses a beam, so the two tallies' counts never differ on the page. Each takes its name from the pass that it counts, and the names are tested.
 
 **When the profiles match, the soundings lie on the real seabed.**
-- Proved, for any profile and seabed: each echo then gives a sounding that isn't above the seabed, and has open water within a centimeter of it both across and down (swath.stet). A beam whose traced path reaches the seabed always has an echo (sonar.stet).
-- Only tested: that the traced paths are the ones that sound would take, and so reach the seabed when they should. They're compared with the textbook arcs and with sums done by hand. Where the page draws the soundings is only tested too.
+- Proved, for any profile and seabed: each echo then gives a sounding that isn't above the seabed, and has open water within a centimeter of it both across and down (swath.stet).
+- Proved: a beam has an echo if any step of its traced path is in the seabed, unless the ship is aground. The echo comes no later than the first such step (sonar.stet). Steps are about 1.5 m apart, so a thinner ridge could be missed.
+- Only tested: that the traced paths are the ones that sound would take, and the seabed's shape. They're compared with the textbook arcs and with sums done by hand. Where the page draws the soundings is only tested too.
 
 **Agreement is judged only where the passes overlap, without consulting the seabed.**
-- Proved: of the stations that are set every 5 m, the passes are compared at just those that both cover. A pass covers the ground between the soundings of neighboring beams. They agree exactly when there's 200 m worth of such stations, and no gap is over 0.5 m (overlap.stet). A survey that's signed off is one whose passes agree (job.stet).
-- Checked by the compiler: the judge is given only the two passes, and package.stet forbids it to call the seabed's code.
-- Only tested: the depth that's read between two soundings, and that the page hides the real sea until you sign off or give up. Tests also find that at the three sites, passes that agree are within 1.5 m of the real seabed where they overlap. Outside the overlap they can be several meters out, and the page warns of that.
+- Proved: stations are set every 5 m, as far out as any sounding can be. The passes are compared at just those that both cover, once each. A pass covers the ground between the soundings of neighboring beams, and its depth there is on the straight line between them (overlap.stet).
+- Proved: they agree exactly when there are at least 40 such stations, and no gap at one is over 0.5 m. Each stands for a 5 m strip, so that counts as 200 m, though the first and last may be just 195 m apart (overlap.stet).
+- Proved: a survey that's signed off is one whose passes agree. Those passes are at least 160 m apart, and are made of the real sea's echoes, placed with the trainee's profile. A survey that agrees can be signed off unless she has given up, and then can't be adjusted (job.stet).
+- Checked by the compiler: the judge is given only the two passes. It can't read a site's sea, ask a job for it, ping a sea or look up a seabed's depth (sites.stet, package.stet). test/spies.sh tries each of those, and expects to be refused.
+- Only tested: the hint, and the figures that the page prints. Tests also find that at the three sites, passes that agree are within 1.5 m of the real seabed where they overlap. Outside the overlap they can be several meters out, and the page warns of that.
 
-It's also proved that predicting again doesn't change a prediction (quiz.stet). The rule that the page teaches, that too fast is a smile and too slow a frown, is only tested.
+**Lesson 3 hides the real sea until you sign off or give up.**
+- Proved: a job gives out its sea just when it has ended in one of those ways. Until then, its survey depends on the sea only through the beams' launches and echoes (job.stet).
+- Checked by the compiler: only job.stet can ask a site for its sea, and only the handlers of those two buttons can end a job (package.stet, app.stet). Nothing would stop a new function in job.stet or sites.stet from giving the sea away, so read changes to those two with care.
+- Only tested, at all three sites: what the page draws and says, including that a site's moral waits for a sign-off (hidden.tests).
+- Starting a site over hides its sea again, and lets you sign off although you've seen it. The seas are also in the page's script, so this is a lesson and not an exam.
+
+It's also proved that predicting again doesn't change a prediction, and that the quiz moves on only after one (quiz.stet). The rule that the page teaches, that too fast is a smile and too slow a frown, is only tested.
+
+The proofs are about calls that return, and none says what a view draws. Tracing a ray and placing an echo are proved never to panic. Elsewhere, an index or a `require` that the compiler can't prove is checked at run time, as are the sliders' values.
 
 ## What the brief left open
 
@@ -42,7 +54,7 @@ It's also proved that predicting again doesn't change a prediction (quiz.stet). 
 
 ## The code
 
-It's all in site/src, with each file's tests beside it.
+It's all in site/src, with each file's tests beside it. The one script is in test/.
 
 | Files | Job |
 |-|-|
