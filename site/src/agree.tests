@@ -186,3 +186,13 @@ test "starting a later site over keeps that site" {
   expect tab.name_of(css(".chart svg"))
     .ends_with("Real: hidden. Assumed: 1510, 1496, 1482, 1474, 1472, 1472.")
 }
+
+// By a separate program that follows exact arcs, the gap is 0.495 m at the outermost station, and
+// 0.528 m at a pass's last sounding, which is a little further out.
+test "a gap beyond the outermost station stops a sign-off" {
+  tab = open_lesson("Match two passes")
+  tab.type("Distance between passes", "160")
+  for shift in ["−5", "−5", "−5", "+1"] { tab.click(shift) }
+  expect verdict(tab) == "They disagree by up to 0.53 m" and tab.is_disabled("Sign off the survey")
+  expect tab.count(css(".gap-chart .too-wide")) == 1
+}
