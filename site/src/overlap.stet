@@ -1,6 +1,6 @@
 // Judging two passes against each other. This sees only their soundings, and never the seabed.
 import ./ray { Point }
-import ./sonar { beam_count }
+import ./sonar { Beam, beam_count }
 import ./swath { Swath }
 
 // The passes are compared at stations, which are fixed places this many meters apart.
@@ -171,4 +171,20 @@ pub proof fn a_sliver_never_agrees(left: Swath, right: Swath, from: Int) {
 
   spec gaps = Overlap(left, right).gaps
   prove every i in 0..gaps.size { gaps[i].x >= gaps[0].x + 5 * i }
+}
+
+// The harm would be to pass a survey with a sounding that the other pass contradicts. A pass is
+// straight between its soundings, so it's at one of them that two passes are furthest apart.
+pub proof fn no_sounding_is_overlooked(left: Swath, right: Swath, beam: Beam) {
+  require Overlap(left, right).verdict() == :agree
+  claim if left.outcomes[beam] is :sounding(point) { is_close_at(left, right, point.x) }
+  claim if right.outcomes[beam] is :sounding(point) { is_close_at(left, right, point.x) }
+}
+
+spec fn is_close_at(left: Swath, right: Swath, x: F64) -> Bool {
+  if depth_at(left, x) is some(a) and depth_at(right, x) is some(b) {
+    (a - b).abs() <= 0.5
+  } else {
+    true
+  }
 }

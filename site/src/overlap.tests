@@ -3,6 +3,9 @@ import ./ray { ShipX }
 import ./seabed { Mound, Seabed }
 import ./sonar { Sea }
 
+type HalfSpacing = Int where 80 <= it <= 200
+type HillHeight = Int where -20 <= it <= 20
+
 const even_sea = Sea { water: profile.uniform(1500) }
 
 fn compare(sea: Sea, assumed: Profile, half_spacing: ShipX) -> Overlap {
@@ -96,4 +99,23 @@ test "a depth is read off the line between two soundings, whichever comes first"
   (a, b) = (Point { x: 10.0, depth: 100.0 }, Point { x: 18.0, depth: 96.0 })
   expect depth_between(a, b, 12.0) == 99.0 and depth_between(b, a, 12.0) == 99.0
   expect depth_between(a, a, 10.0) == 100.0
+}
+
+// The page says that the passes are never more than this far apart.
+test "nowhere in the overlap is there a gap wider than the widest" (
+  water: Profile,
+  assumed: Profile,
+  half_spacing: HalfSpacing,
+  hill: (ShipX, HillHeight),
+) {
+  mound = Mound { x: F64(hill.0), height: F64(hill.1), width: 70.0 }
+  sea = Sea { water, seabed: Seabed { mounds: [mound] } }
+  left = Swath(sonar.ping(sea, -half_spacing), assumed)
+  right = Swath(sonar.ping(sea, half_spacing), assumed)
+  widest = Overlap(left, right).widest_gap() else return
+  for x in List.filled_by(1601, half_meters => F64(half_meters) / 2.0 - 400.0) {
+    if depth_at(left, x) is some(a) and depth_at(right, x) is some(b) {
+      expect (a - b).abs() <= widest.size() + 1e-9
+    }
+  }
 }
