@@ -28,11 +28,11 @@ It's written in Stet, whose pages are experimental. It has only been tried in Ch
 - Only tested: that the traced paths are the ones that sound would take, and the seabed's shape. They're compared with the textbook arcs and with sums done by hand. Where the page draws the soundings is only tested too.
 
 **Agreement is judged only where the passes overlap, without consulting the seabed.**
-- Proved: stations are set every 5 m, as far out as any sounding can be. The passes are compared at just those that both cover, once each. A pass covers the ground between the soundings of neighboring beams, and its depth there is on the straight line between them (overlap.stet).
-- Proved: they agree exactly when there are at least 40 such stations, and no gap at one is over 0.5 m. Each stands for a 5 m strip, so that counts as 200 m, though the first and last may be just 195 m apart (overlap.stet).
+- Proved: stations are set every 5 m, as far out as any sounding can be. The passes are compared at just those that both cover, once each, and at every sounding that both cover. A pass covers the ground between the soundings of neighboring beams, and its depth there is on the straight line between them (overlap.stet).
+- Proved: they agree exactly when there are at least 40 such stations, and no gap at one of those stations or soundings is over 0.5 m. Each station stands for a 5 m strip, so that counts as 200 m, though the first and last may be just 195 m apart (overlap.stet).
 - Proved: a survey that's signed off is one whose passes agree. Those passes are at least 160 m apart, and are made of the real sea's echoes, placed with the trainee's profile. A survey that agrees can be signed off unless she has given up, and then can't be adjusted (job.stet).
 - Checked by the compiler: the judge is given only the two passes. It can't read a site's sea, ask a job for it, ping a sea or look up a seabed's depth (sites.stet, package.stet). test/spies.sh tries each of those, and expects to be refused.
-- Only tested: the hint, and the figures that the page prints. Tests also find that at the three sites, passes that agree are within 1.5 m of the real seabed where they overlap. Outside the overlap they can be several meters out, and the page warns of that.
+- Only tested: that no gap between the soundings is wider than those at them, the hint, and the figures that the page prints. Tests also find that at the three sites, passes that agree are within 1.5 m of the real seabed where they overlap. Outside the overlap they can be several meters out, and the page warns of that.
 
 **Lesson 3 hides the real sea until you sign off or give up.**
 - Proved: a job gives out its sea just when it has ended in one of those ways. Until then, its survey depends on the sea only through the beams' launches and echoes (job.stet).

@@ -74,10 +74,10 @@ view Picture() {
     if @current.revealed_sea() is some(sea) {
       <Ground seabed={sea.seabed} half_width={@half_width}/>
     }
-    for gap in @survey.overlap.gaps key gap.x {
+    for number, gap in @survey.overlap.gaps key number {
       <rect
         class="shared"
-        x={F64(gap.x) - F64(station_spacing) / 2.0}
+        x={gap.x - F64(station_spacing) / 2.0}
         width={station_spacing}
         height={deepest}
       />

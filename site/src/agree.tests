@@ -34,13 +34,14 @@ test "the soundings, the overlap and the gaps match a reference" {
   expect soundings(tab, ".soundings.right-pass")[0]
     .is_within(0.03, Point { x: -151.07, depth: 91.59 })
   expect tab.texts(css(".verdict h3, .verdict p")) == [
-    "They disagree by up to 8.35 m",
+    "They disagree by up to 8.45 m",
     "They share 310 m of seabed. Drag the assumed profile until every gap is within 0.5 m.",
   ]
   expect tab.count(css(".gap")) == 62 and tab.count(css(".shared")) == 62
   expect tab.attribute(css(".shared:first-of-type"), "x") == "-152.5"
   expect tip(tab, ".gap:first-of-type").is_within(0.02, Point { x: -150.0, depth: 8.23 })
   expect tip(tab, ".gap:last-of-type").is_within(0.02, Point { x: 155.0, depth: -8.35 })
+  expect tip(tab, ".widest-gap").is_within(0.03, Point { x: 156.5, depth: -8.45 })
   tab.click("Give up and look")
   expect tab.texts(css(".debrief .number")) == ["7.67 m"]
 }
@@ -173,7 +174,7 @@ test "the gap chart is tall enough for its widest gap" {
   frame = tab.attribute(css(".gap-chart svg"), "viewBox") else panic("the chart has no frame")
   [_, top, _, height] =
     frame.words().list().filter_map(word => word.to_float()) else panic("bad frame")
-  expect top < -8.35 and top + height > 8.23
+  expect top < -8.45 and top + height > 8.23
 }
 
 test "starting a later site over keeps that site" {

@@ -4,9 +4,6 @@ import ./overlap { Gap, Overlap, tolerance }
 import ./ray { Point }
 import ./wording { meters }
 
-// The line is above the middle where the left pass is the shallower.
-fn plotted(gap: Gap) -> Point { Point { x: F64(gap.x), depth: gap.left - gap.right } }
-
 pub view GapChart(overlap: Overlap, half_width: Int) {
   // The chart zooms in as the passes come together, so the band of agreement seems to grow.
   live limit = max(1.0, 1.15 * (overlap.widest_gap()?.size() else 0.0))
@@ -25,16 +22,24 @@ pub view GapChart(overlap: Overlap, half_width: Int) {
         width={2 * half_width}
         height={2.0 * tolerance}
       />
-      for gap in overlap.gaps key gap.x {
-        <path
-          class="gap"
-          class.too-wide={gap.size() > tolerance}
-          d={drawing.line([Point { x: F64(gap.x), depth: 0.0 }, plotted(gap)])}
-        />
-      }
+      for number, gap in overlap.gaps key number { <Bar class="gap" gap={gap}/> }
+      // The widest gap is often between stations, and it may be the only one that's too wide.
+      if overlap.widest_gap() is some(widest) { <g><Bar class="widest-gap" gap={widest}/></g> }
     </svg>
     <span class="gap-label top left-pass">"Left pass shallower"</span>
     <span class="gap-label bottom right-pass">"Right pass shallower"</span>
     <span class="gap-label band">"Green band: ±{meters(tolerance)}"</span>
   </div>
+}
+
+// A bar points up where the left pass is the shallower.
+view Bar(gap: Gap, ...path) {
+  <path
+    class.too-wide={gap.size() > tolerance}
+    d={drawing.line([
+      Point { x: gap.x, depth: 0.0 },
+      Point { x: gap.x, depth: gap.left - gap.right },
+    ])}
+    ...
+  />
 }

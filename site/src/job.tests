@@ -63,7 +63,7 @@ test "passes that agree are near the real seabed, even with an odd profile" (
 fn worst_error_in_overlap(job: Job) -> F64 {
   var worst = 0.0
   for gap in job.survey().overlap.gaps {
-    real = job.site.real_sea().seabed.depth_at(F64(gap.x))
+    real = job.site.real_sea().seabed.depth_at(gap.x)
     worst = max(worst, max((gap.left - real).abs(), (gap.right - real).abs()))
   }
 
@@ -73,9 +73,9 @@ fn worst_error_in_overlap(job: Job) -> F64 {
 // Random profiles seldom agree. These are the worst that a hill climb over all speeds found.
 test "passes that agree by the oddest profiles are near the seabed where they overlap" {
   (number, spacing, speeds) = each(
-    (0, 300, Profile([1520, 1451, 1450, 1450, 1518, 1549])),
-    (1, 240, Profile([1550, 1550, 1507, 1451, 1480, 1493])),
-    (2, 300, Profile([1550, 1550, 1457, 1451, 1478, 1533])),
+    (0, 300, Profile([1450, 1453, 1456, 1481, 1550, 1481])),
+    (1, 280, Profile([1457, 1450, 1489, 1550, 1549, 1465])),
+    (2, 320, Profile([1450, 1451, 1457, 1504, 1550, 1550])),
   )
   var job = Job(sites.all[number])
   job.assume(speeds)
@@ -83,10 +83,26 @@ test "passes that agree by the oddest profiles are near the seabed where they ov
   expect verdict(job) == :agree and worst_error_in_overlap(job) < 1.5
 }
 
+// The widest gaps are from a separate program, which follows exact arcs.
+test "passes that are close only at the stations don't agree" {
+  (number, spacing, speeds, widest) = each(
+    (0, 300, Profile([1520, 1451, 1450, 1450, 1518, 1549]), 0.6),
+    (1, 240, Profile([1550, 1550, 1507, 1451, 1480, 1493]), 0.578),
+    (2, 300, Profile([1550, 1550, 1457, 1451, 1478, 1533]), 0.68),
+    (2, 340, Profile([1536, 1504, 1529, 1525, 1459, 1453]), 0.509),
+  )
+  var job = Job(sites.all[number])
+  job.assume(speeds)
+  job.space(spacing)
+  passes = job.survey().overlap
+  expect passes.gaps.all(gap => gap.size() <= 0.5) and verdict(job) == :disagree
+  expect (passes.widest_gap()?.size() else 0.0).is_near(widest, 0.005)
+}
+
 test "passes can agree while soundings outside their overlap are wrong" {
   var job = Job(sites.all[2])
-  job.assume(Profile([1536, 1504, 1529, 1525, 1459, 1453]))
-  job.space(340)
+  job.assume(Profile([1451, 1485, 1476, 1460, 1543, 1550]))
+  job.space(360)
   expect verdict(job) == :agree and worst_error_in_overlap(job) < 1.0
   expect job.survey().worst_error(job.site.real_sea()) > 3.0
 }

@@ -3,7 +3,7 @@ import ./ray { Point }
 import ./sonar { Beam, beam_count }
 import ./swath { Swath }
 
-// The passes are compared at stations, which are fixed places this many meters apart.
+// An overlap is measured and charted at stations, which are fixed places this many meters apart.
 pub const station_spacing = 5
 const farthest_station = 700
 type Station = Int where -farthest_station <= it <= farthest_station and it % station_spacing == 0
@@ -15,21 +15,30 @@ pub const tolerance = 0.5
 // would seem to agree. This is the least width, in meters, that's worth judging.
 pub const least_width = 200
 
-// The depths that the left and right ships' passes give at one station.
-pub data Gap { x: Int, left: F64, right: F64 }
+// The depths that the left and right ships' passes give at one place.
+pub data Gap { x: F64, left: F64, right: F64 }
 
 pub fn Gap.size(self) -> F64 { (@left - @right).abs() }
 
 pub type Verdict = apart | too_narrow | disagree | agree
 
-pub type Overlap { pub readonly gaps: List<Gap> }
+// `gaps` are those at the stations. The passes can be further apart between two stations or beyond
+// the last, so they're compared at their soundings too.
+pub type Overlap { pub readonly gaps: List<Gap>, sounding_gaps: List<Gap> }
   // Each gap is at a station, and they run from left to right, so no station counts twice.
-  claim every gap in @gaps { Station.of(gap.x) is not none }
+  claim every gap in @gaps {
+    any x: Station { identical(gap.x, F64(x)) }
+  }
   claim every later in 0..@gaps.size {
     every earlier in 0..later { @gaps[earlier].x < @gaps[later].x }
   }
   // No depth is NaN, which would spoil the search for the widest gap.
-  claim every gap in @gaps { gap.left.abs() <= 1002.0 and gap.right.abs() <= 1002.0 }
+  claim every gap in @gaps { is_finite(gap) }
+  claim every gap in @sounding_gaps { is_finite(gap) }
+
+spec fn is_finite(gap: Gap) -> Bool {
+  gap.x.abs() <= 700.0 and gap.left.abs() <= 1002.0 and gap.right.abs() <= 1002.0
+}
 
 // A pass covers the ground between the soundings of two neighboring beams. So it covers nothing
 // beyond its outermost soundings, nor the hole that a lost beam leaves.
@@ -81,66 +90,100 @@ fn depth_between(a: Point, b: Point, x: F64) -> F64 {
   a.depth + (b.depth - a.depth) * share
 }
 
-pub fn Overlap.new(left: Swath, right: Swath) -> Overlap {
-  // The passes are compared only where they overlap, and at every station where they do.
-  claim every gap in result.gaps { covers(left, F64(gap.x)) and covers(right, F64(gap.x)) }
-  claim every x: Station {
-    if covers(left, F64(x)) and covers(right, F64(x)) { result.gaps.any(gap => gap.x == x) }
+// Whether a gap has each pass's own depth, which a pass only has where it covers the ground.
+spec fn is_gap_between(left: Swath, right: Swath, gap: Gap) -> Bool {
+  identical(depth_at(left, gap.x), some(gap.left))
+    and identical(depth_at(right, gap.x), some(gap.right))
+}
+
+fn gap_at(left: Swath, right: Swath, x: F64) -> Gap? {
+  claim (result is not none) == (covers(left, x) and covers(right, x))
+  claim if result is some(gap) {
+    identical(gap.x, x) and is_gap_between(left, right, gap) and is_finite(gap)
   }
 
-  claim every gap in result.gaps {
-    identical(depth_at(left, F64(gap.x)), some(gap.left))
-      and identical(depth_at(right, F64(gap.x)), some(gap.right))
+  Gap { x, left: try depth_at(left, x), right: try depth_at(right, x) }
+}
+
+pub fn Overlap.new(left: Swath, right: Swath) -> Overlap {
+  // The passes are compared only where they overlap, and at every station where they do.
+  claim every gap in result.gaps { covers(left, gap.x) and covers(right, gap.x) }
+  claim every x: Station {
+    if covers(left, F64(x)) and covers(right, F64(x)) {
+      result.gaps.any(gap => identical(gap.x, F64(x)))
+    }
+  }
+
+  claim every gap in result.gaps { is_gap_between(left, right, gap) }
+
+  // The other gaps are at just those soundings that are in the overlap.
+  claim every gap in result.sounding_gaps { is_gap_between(left, right, gap) }
+  claim every gap in result.sounding_gaps {
+    any outcome in left.outcomes + right.outcomes {
+      outcome is :sounding(point) and identical(point.x, gap.x)
+    }
+  }
+
+  claim every outcome in left.outcomes + right.outcomes {
+    if outcome is :sounding(point) and covers(left, point.x) and covers(right, point.x) {
+      result.sounding_gaps.any(gap => identical(gap.x, point.x))
+    }
   }
 
   var gaps = List<Gap>()
   for x in -farthest_station..=farthest_station by station_spacing {
+    invariant every gap in gaps { gap.x < F64(x) }
     invariant every done: Station {
       if done < x and covers(left, F64(done)) and covers(right, F64(done)) {
-        gaps.any(gap => gap.x == done)
+        gaps.any(gap => identical(gap.x, F64(done)))
       }
     }
 
-    left_depth = depth_at(left, F64(x)) else continue
-    right_depth = depth_at(right, F64(x)) else continue
-    gaps.push(Gap { x, left: left_depth, right: right_depth })
+    if gap_at(left, right, F64(x)) is some(gap) { gaps.push(gap) }
   }
 
-  Overlap { gaps }
+  var sounding_gaps = List<Gap>()
+  for outcome in left.outcomes + right.outcomes {
+    :sounding(point) = outcome else continue
+    if gap_at(left, right, point.x) is some(gap) { sounding_gaps.push(gap) }
+  }
+
+  Overlap { gaps, sounding_gaps }
 }
 
 // Each station stands for the strip of seabed around it.
 pub fn Overlap.width(self) -> Int { @gaps.size * station_spacing }
 
 pub fn Overlap.widest_gap(self) -> Gap? {
-  claim (result is none) == @gaps.is_empty()
+  spec every_gap = @gaps + @sounding_gaps
+  claim (result is none) == every_gap.is_empty()
   claim if result is some(widest) {
-    @gaps.has(widest) and every gap in @gaps {
+    every_gap.has(widest) and every gap in every_gap {
       (gap.left - gap.right).abs() <= (widest.left - widest.right).abs()
     }
   }
 
-  @gaps.max_by(gap => gap.size())
+  (@gaps + @sounding_gaps).max_by(gap => gap.size())
 }
 
 pub fn Overlap.verdict(self) -> Verdict {
   claim (result == :agree)
     == (@gaps.size * station_spacing >= least_width
-      and every gap in @gaps { (gap.left - gap.right).abs() <= tolerance })
+      and every gap in @gaps + @sounding_gaps { (gap.left - gap.right).abs() <= tolerance })
   claim (result == :apart) == @gaps.is_empty()
   claim (result == :too_narrow) == (0 < @gaps.size * station_spacing < least_width)
 
   if @gaps.is_empty() { return :apart }
   if @width() < least_width { return :too_narrow }
-  if @gaps.all(gap => gap.size() <= tolerance) { :agree } else { :disagree }
+  if (@gaps + @sounding_gaps).all(gap => gap.size() <= tolerance) { :agree } else { :disagree }
 }
 
 // Whether each pass's edge tends to ride above the other pass, as it does when both smile. The left
 // pass's edge is at the right of the overlap, so there it would be the shallower of the two.
 pub fn Overlap.edges_ride_high(self) -> Bool {
   [first, .., last] = @gaps[..] else return false
-  middle = F64(first.x + last.x) / 2.0
-  @gaps.sum(gap => (F64(gap.x) - middle) * (gap.right - gap.left)) > 0.0
+  middle = (first.x + last.x) / 2.0
+  @gaps.sum(gap => (gap.x - middle) * (gap.right - gap.left)) > 0.0
 }
 
 // The stations go on as far as any pass can, so none of an overlap is left out for lack of them.
@@ -151,13 +194,13 @@ pub proof fn stations_span_every_pass(pass: Swath, x: F64) {
 // The rule in README.md's own figures, so that changing a constant above can't loosen it unnoticed.
 pub proof fn agrees_by_the_rule(left: Swath, right: Swath) {
   spec overlap = Overlap(left, right)
-  spec is_close = every x: Station {
-    if depth_at(left, F64(x)) is some(a) and depth_at(right, F64(x)) is some(b) {
-      (a - b).abs() <= 0.5
-    }
+  spec is_close_at_stations = every x: Station { is_close_at(left, right, F64(x)) }
+  spec is_close_at_soundings = every outcome in left.outcomes + right.outcomes {
+    if outcome is :sounding(point) { is_close_at(left, right, point.x) }
   }
 
-  claim (overlap.verdict() == :agree) == (overlap.gaps.size >= 40 and is_close)
+  claim (overlap.verdict() == :agree)
+    == (overlap.gaps.size >= 40 and is_close_at_stations and is_close_at_soundings)
 }
 
 // The harm would be to pass a survey on a sliver of overlap. The strips around two stations that
@@ -170,7 +213,14 @@ pub proof fn a_sliver_never_agrees(left: Swath, right: Swath, from: Int) {
   claim Overlap(left, right).verdict() != :agree
 
   spec gaps = Overlap(left, right).gaps
-  prove every i in 0..gaps.size { gaps[i].x >= gaps[0].x + 5 * i }
+  spec stations = gaps.map(gap => gap.x.to_int_clamped(-700, 700))
+  prove every i in 0..gaps.size {
+    identical(gaps[i].x, F64(stations[i])) and stations[i] % 5 == 0
+  }
+
+  prove every i in 0..gaps.size { from <= stations[i] < from + 195 }
+  prove every i in 1..gaps.size { stations[i] >= stations[i - 1] + 5 }
+  prove every i in 0..gaps.size { stations[i] >= stations[0] + 5 * i }
 }
 
 // The harm would be to pass a survey with a sounding that the other pass contradicts. A pass is

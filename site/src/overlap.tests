@@ -18,7 +18,7 @@ fn compare(sea: Sea, assumed: Profile, half_spacing: ShipX) -> Overlap {
 test "the overlap runs from the right pass's first sounding to the left pass's last" {
   // Each swath reaches 300 m to either side of its ship.
   overlap = compare(even_sea, even_sea.water, 148)
-  expect overlap.gaps.first()?.x == -150 and overlap.gaps.last()?.x == 150
+  expect overlap.gaps.first()?.x == -150.0 and overlap.gaps.last()?.x == 150.0
   expect overlap.width() == 305
   expect overlap.verdict() == :agree
 }
@@ -27,7 +27,7 @@ test "the widest gap is where one pass's edge meets the other's middle" {
   // At 2% too fast, a pass gives 102 m under the ship and 81.37 m at its edge, 312.12 m away.
   overlap = compare(even_sea, profile.uniform(1530), 157)
   widest = overlap.widest_gap() else panic("the passes should overlap")
-  expect widest.x.abs() == 155 and widest.size().is_near(20.61, 0.02)
+  expect widest.x.abs().is_near(155.12, 0.01) and widest.size().is_near(20.63, 0.01)
   expect overlap.verdict() == :disagree
 }
 
@@ -50,7 +50,7 @@ test "a lost beam leaves a hole that isn't judged" {
     Overlap(Swath(readings, even_sea.water), Swath(sonar.ping(even_sea, 148), even_sea.water))
 
   // That beam's neighbors are at -8 m and 12 m.
-  expect overlap.gaps.map(gap => gap.x).filter(x => x.abs() <= 15) == [-15, -10, 15]
+  expect overlap.gaps.map(gap => gap.x).filter(x => x.abs() <= 15.0) == [-15.0, -10.0, 15.0]
 }
 
 test "a hill that only one pass sees makes no difference" {
@@ -78,7 +78,7 @@ test "40 stations are enough to judge, and 39 aren't" {
   right = Swath(sonar.ping(even_sea, 201), even_sea.water)
   enough = Overlap(Swath(sonar.ping(even_sea, -199), even_sea.water), right)
   short = Overlap(Swath(sonar.ping(even_sea, -201), even_sea.water), right)
-  expect enough.gaps.map(gap => gap.x) == List.filled_by(40, i => 5 * i - 95)
+  expect enough.gaps.map(gap => gap.x) == List.filled_by(40, i => F64(5 * i - 95))
   expect (enough.width(), enough.verdict()) == (200, :agree)
   expect (short.width(), short.verdict()) == (195, :too_narrow)
 }
@@ -87,11 +87,15 @@ test "one gap over half a meter is enough to disagree, wherever it is" {
   (odd_one, sign) = (each(0, 17, 39), each(-1.0, 1.0))
   for (size, verdict) in [(0.5, Verdict.agree), (0.501, :disagree)] {
     gaps = List.filled_by(40, i => {
-      Gap { x: 5 * i, left: 100.0, right: if i == odd_one { 100.0 + sign * size } else { 100.0 } }
+      Gap {
+        x: F64(5 * i),
+        left: 100.0,
+        right: if i == odd_one { 100.0 + sign * size } else { 100.0 },
+      }
     })
 
-    overlap = Overlap { gaps }
-    expect overlap.verdict() == verdict and overlap.widest_gap()?.x == 5 * odd_one
+    overlap = Overlap { gaps, sounding_gaps: [] }
+    expect overlap.verdict() == verdict and overlap.widest_gap()?.x == F64(5 * odd_one)
   }
 }
 

@@ -17,8 +17,8 @@
 
 .gap-chart { background: var(--night) }
 .tolerance { fill: var(--success); fill-opacity: 0.2 }
-.gap { stroke: var(--success); stroke-width: 2 }
-.gap.too-wide { stroke: var(--destructive) }
+.gap, .widest-gap { stroke: var(--success); stroke-width: 2 }
+.gap-chart .too-wide { stroke: var(--destructive) }
 .gap-label { position: absolute; left: 0.5rem; color: var(--ink) }
 .gap-label.top { top: 0.25rem }
 .gap-label.bottom { bottom: 0.25rem }
