@@ -1,4 +1,4 @@
-import test_tabs { BrowserTab, css, open_blank_tab, open_tab }
+import test_tabs { BrowserTab, css, open_blank_tab, open_tab, role }
 import ./ray { Point }
 import ./reading { open_lesson, soundings }
 
@@ -94,4 +94,30 @@ test "the scales' labels and the ships line up with what's drawn" {
 
   // A depth's label stands on its line.
   expect 56.0 < place_of(tab, css(".depth-mark", text: "60 m"), 590.0).depth < 60.0
+}
+
+fn open_on_phone(lesson: Str) -> BrowserTab {
+  tab = open_blank_tab()
+  tab.add_touch_screen()
+  tab.resize(390, 700)
+  tab.visit("/")
+  tab.click(role(:tab, lesson))
+  tab
+}
+
+// Scrolls the page with a finger that comes down this far along a control.
+fn swipe_up_from(tab: BrowserTab, control: Str, share: F64) {
+  box = tab.bounding_box(control)
+  tab.finger_down(control, box.width * share, box.height / 2.0)
+  top = tab.bounding_box(css("main")).y
+  tab.finger_move(control, box.width * share + 2.0, -60.0)
+  tab.finger_up()
+  expect tab.bounding_box(css("main")).y < top
+}
+
+test "scrolling past the chart with a finger leaves the profile as it was" {
+  tab = open_on_phone("Match two passes")
+  tab.type("Assumed speed at 40 m", "1488")
+  swipe_up_from(tab, "Assumed speed at 40 m", 0.8)
+  expect tab.value("Assumed speed at 40 m") == "1488"
 }
