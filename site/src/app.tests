@@ -121,3 +121,21 @@ test "scrolling past the chart with a finger leaves the profile as it was" {
   swipe_up_from(tab, "Assumed speed at 40 m", 0.8)
   expect tab.value("Assumed speed at 40 m") == "1488"
 }
+
+// A screen gives each field as <Name: "value">, so this finds sliders that are added later too.
+fn field_names(tab: BrowserTab) -> List<Text> {
+  tab.screen().split('<').list()[1..].map(field => "{field.cut(':').0}")
+}
+
+test "a finger that scrolls from any slider changes nothing" {
+  set_time_limit(120s)
+  tab = open_on_phone(each("Bend the beams", "Match two passes"))
+  before = tab.screen()
+  expect field_names(tab).size == tab.count(css("input"))
+  for slider in field_names(tab) {
+    for share in [0.15, 0.7] {
+      swipe_up_from(tab, slider, share)
+      expect tab.screen() == before
+    }
+  }
+}
