@@ -6,7 +6,7 @@ A web page for survey trainees. It shows how an outdated sound speed profile cur
 2. **Predict the curl.** Say how the edges will curl before the soundings are shown. Six waters have stories, and later rounds are made up.
 3. **Match two passes.** The seabed and the real water are hidden. Bring two passes together, adjust the assumed profile until they agree, and sign off to see how near you were.
 
-The handles also work by touch and by the arrow keys. Nothing is saved, so a reload starts over.
+The handles also work by touch and by the arrow keys, and a finger that scrolls past a slider leaves it as it was. Nothing is saved, so a reload starts over.
 
 It's written in Stet, whose pages are experimental. It has only been tried in Chromium.
 
@@ -63,6 +63,6 @@ It's all in site/src, with each file's tests beside it. The one script is in tes
 | quiz, questions, job, sites, waters | The lessons' rules and material |
 | explore, predict, agree | The three lessons' state and views |
 | fan, drawing, wording | Lines, colors and words, as plain functions |
-| app, chart, scene, gaps, follow, result, verdict, beam_log, primer | The other views |
+| app, chart, slider, scene, gaps, follow, result, verdict, beam_log, primer | The other views |
 
 It uses Stet's look, tabs and data table. It leaves out extra/zoomable, because the sea has to stay lined up with the chart beside it, and the gap chart already magnifies the overlap. The handles are the browser's own sliders, so extra/gestures isn't needed.

@@ -8,6 +8,7 @@ import ./overlap { station_spacing }
 import ./result { PassTally }
 import ./scene { Fan, Ground, Legend, Scene, Ship, Soundings, Water }
 import ./sites
+import ./slider { Slider }
 import ./sonar { Sea }
 import ./verdict { Hint, Verdict }
 import ./wording { at_most }
@@ -121,15 +122,14 @@ view SpacingSlider() {
 
   <label class="spacing">
     <span>"Distance between passes" <b>"{@spacing} m"</b></span>
-    <input
-      type="range"
+    <Slider
       aria-label="Distance between passes"
       min={job.closest}
       max={job.farthest}
       step={job.spacing_step}
       disabled={@is_locked}
-      value={@spacing}
-      on.input={if Spacing.of(value) is some(valid) { @jobs[@chosen].space(valid) }}
+      number={@spacing}
+      on.slide={if Spacing.of(value) is some(valid) { @jobs[@chosen].space(valid) }}
     />
   </label>
 }

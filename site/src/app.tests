@@ -139,3 +139,13 @@ test "a finger that scrolls from any slider changes nothing" {
     }
   }
 }
+
+test "two handles that are touched at once both go back when the browser takes over" {
+  tab = open_on_phone("Bend the beams")
+  before = tab.screen()
+  tab.finger_down("Real speed at 20 m", 250.0, 16.0)
+  tab.finger_down("Real speed at 80 m", 250.0, 16.0, finger: 2)
+  expect tab.value("Real speed at 20 m") != "1506" and tab.value("Real speed at 80 m") != "1464"
+  tab.cancel_touch()
+  expect tab.screen() == before
+}

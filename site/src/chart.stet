@@ -2,6 +2,7 @@
 import ./drawing { deepest, percent_down }
 import ./profile { Knot, Profile, Speed, fastest, knot_count, knot_depth, slowest }
 import ./ray { Point }
+import ./slider { Slider }
 
 pub table Source | title: Str {
   real           | "Real"
@@ -75,13 +76,12 @@ pub view Handles(profile: Profile, source: Source, on.change: Profile) {
   for knot in 0..knot_count {
     speed: Int = profile.speeds[knot]
     <div class="handle {source.name}" style.top="{percent_down(F64(knot_depth(knot)))}%">
-      <input
-        type="range"
+      <Slider
         aria-label="{source.title} speed at {knot_depth(knot)} m"
         min={slowest}
         max={fastest}
-        value={speed}
-        on.input={move(knot, value)}
+        number={speed}
+        on.slide={move(knot, value)}
       />
       <span class.before={percent_along(speed) > 70} style.left="{percent_along(speed)}%">
         "{speed}"

@@ -2,6 +2,7 @@
 import ./drawing
 import ./fan { Track }
 import ./ray { Point }
+import ./slider { Slider }
 import ./sonar { Beam, Reading, beam_count, middle_beam }
 import ./swath { Outcome }
 import ./wording { meters }
@@ -22,12 +23,11 @@ pub view Follower(beam: Beam, reading: Reading, struck: Point, outcome: Outcome,
   <section class="follower">
     <label>
       "Follow one beam"
-      <input
-        type="range"
+      <Slider
         min="1"
         max={beam_count}
-        value={@number}
-        on.input={if Beam.of(value - 1) is some(chosen) { on.choose(chosen) }}
+        number={@number}
+        on.slide={if Beam.of(value - 1) is some(chosen) { on.choose(chosen) }}
       />
     </label>
     <p>
