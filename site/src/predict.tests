@@ -1,4 +1,4 @@
-import test_tabs { css, role }
+import test_tabs { BrowserTab, css, role }
 import ./ray { Point }
 import ./reading { corners, mouth_lift, open_lesson, soundings, tip }
 
@@ -91,4 +91,29 @@ test "every beam of an answered question is drawn as a sounding or counted as lo
     drawn = tab.count(css(".sounding"))
     expect tab.texts(css(".tally p")) == ["61 beams: {drawn} soundings, {61 - drawn} lost"]
   }
+}
+
+// The area that's shaded where the dashed line is to the right of the solid one, less that where
+// it's to the left.
+fn shaded_excess(tab: BrowserTab) -> F64 {
+  outline = corners(tab, ".difference")
+  var area = 0.0
+  for i, from in outline {
+    to = outline[(i + 1) % outline.size]
+    area += (from.x + to.x) / 2.0 * (from.depth - to.depth)
+  }
+
+  area
+}
+
+test "the upside-down profile, whose answer is flat, is shaded evenly on both sides" {
+  tab = open_lesson("Predict the curl")
+  for _ in 0..4 {
+    tab.click("Flat")
+    tab.click("Next water")
+  }
+
+  expect tab.is_visible("The wrong way up") and shaded_excess(tab) == 0.0
+  tab.click("Give me a hint")
+  expect tab.has_text(css("details p"), "down to the seabed")
 }
