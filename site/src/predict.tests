@@ -117,3 +117,16 @@ test "the upside-down profile, whose answer is flat, is shaded evenly on both si
   tab.click("Give me a hint")
   expect tab.has_text(css("details p"), "down to the seabed")
 }
+
+test "the shading that the hint points to gives every answer, and the average that's printed" {
+  tab = open_lesson("Predict the curl")
+  for number in 0..24 {
+    if number > 0 { tab.click(css("#go-on")) }
+    excess = shaded_excess(tab) / 100.0
+    tab.click(if excess > 1.0 { "Smile" } else if excess < -1.0 { "Frown" } else { "Flat" })
+    expect tab.texts(css(".feedback b")) == ["You called it."]
+    if excess.abs() > 1.0 {
+      expect tab.has_text(css(".feedback"), "is {excess.abs().to_fixed(1)} m/s too")
+    }
+  }
+}
