@@ -31,7 +31,8 @@ pub view Chart(real: Profile?, assumed: Profile, children: view()) {
         }
         for speed in slowest..=fastest by 25 { <path class="rule" d="M{speed} 0V{deepest}"/> }
         if real is some(water) {
-          <path class="difference" d={drawing.line(corners(water) + corners(assumed).reversed())}/>
+          // The shading stops at the last knot, since what's under the seabed curls nothing.
+          <path class="difference" d={drawing.line(knots(water) + knots(assumed).reversed())}/>
           <path class="profile real" d={drawing.line(corners(water))}/>
         }
         <path class="profile assumed" d={drawing.line(corners(assumed))}/>
@@ -53,10 +54,15 @@ pub view Chart(real: Profile?, assumed: Profile, children: view()) {
 
 fn percent_along(speed: Int) -> Int { (speed - slowest) * 100 / (fastest - slowest) }
 
-fn corners(profile: Profile) -> List<Point> {
-  depths = List.filled_by(knot_count, knot => F64(knot_depth(knot))) + [F64(deepest)]
-  depths.map(depth => Point { x: profile.speed_at(depth), depth })
+fn point_at(profile: Profile, depth: Int) -> Point {
+  Point { x: profile.speed_at(F64(depth)), depth: F64(depth) }
 }
+
+fn knots(profile: Profile) -> List<Point> {
+  List.filled_by(knot_count, knot => point_at(profile, knot_depth(knot)))
+}
+
+fn corners(profile: Profile) -> List<Point> { knots(profile) + [point_at(profile, deepest)] }
 
 fn describe(real: Profile?, assumed: Profile) -> Text {
   known = real.map(water => list_speeds(water)) else "hidden"

@@ -93,8 +93,8 @@ view Options() {
   <details>
     <summary>"Give me a hint"</summary>
     <p>
-      "Look at the whole depth, and not just the surface. If the dashed line is mostly to the right "
-      "of the solid one, the ship assumes that sound is faster than it is. That lifts the edges."
+      "Look at all the shading, from the surface down to the seabed. If most of it has the dashed "
+      "line on its right, the ship assumes that sound is faster than it is. That lifts the edges."
     </p>
   </details>
 }
