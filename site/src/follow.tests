@@ -46,3 +46,13 @@ test "a click in the sea follows the nearest beam" {
   tab.pointer_up()
   expect tab.value("Follow one beam") == "41"
 }
+
+test "a click on a beam just above the seabed follows that beam" {
+  tab = open_tab("/")
+
+  // This is on beam 59, and 3 m from where beam 58 ends.
+  tab.point_at(css(".pickable > svg:first-child"), 229.0, 97.9)
+  tab.pointer_down()
+  tab.pointer_up()
+  expect tab.value("Follow one beam") == "59"
+}
