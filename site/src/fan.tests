@@ -1,5 +1,7 @@
 import ./sonar { Sea }
 
+type Tenths = Int where 1 <= it <= 9
+
 fn real_tracks(water: Profile) -> List<Track> { tracks(sonar.ping(Sea { water }, 0), water) }
 
 test "a beam's line runs from the ship to where it struck" {
@@ -23,4 +25,18 @@ test "the wavefront parts in the middle once it reaches the seabed" {
   // By now it has gone 150 m, which beams 19 to 41 don't need.
   expect wavefront(even, 100_000).map(piece => piece.size) == [19, 19]
   expect wavefront(even, 240_000).is_empty()
+}
+
+test "any point on a beam's line picks that beam" (water: Profile, beam: Beam, tenths: Tenths) {
+  drawn = real_tracks(water)
+  (line, share) = (drawn[beam].line(), F64(tenths) / 10.0)
+  for corner in 1..line.size {
+    (from, to) = (line[corner - 1], line[corner])
+    on_line = Point {
+      x: from.x + (to.x - from.x) * share,
+      depth: from.depth + (to.depth - from.depth) * share,
+    }
+
+    expect nearest_beam(drawn, on_line) == beam
+  }
 }
