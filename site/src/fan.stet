@@ -60,10 +60,24 @@ pub fn nearest_beam(tracks: [Track], target: Point) -> Beam? {
 }
 
 fn Track.distance_to(self, target: Point) -> F64 {
+  line = @line()
   var nearest = F64.infinity()
-  for point in @line() {
-    nearest = min(nearest, (point.x - target.x).hypot(point.depth - target.depth))
+  for corner in 1..line.size {
+    nearest = min(nearest, distance_to_segment(line[corner - 1], line[corner], target))
   }
 
   nearest
+}
+
+fn distance_to_segment(from: Point, to: Point, target: Point) -> F64 {
+  (across, down) = (to.x - from.x, to.depth - from.depth)
+  (x, depth) = (target.x - from.x, target.depth - from.depth)
+  length_squared = across * across + down * down
+  share = if length_squared == 0.0 {
+    0.0
+  } else {
+    ((x * across + depth * down) / length_squared).clamp(0.0, 1.0)
+  }
+
+  (x - share * across).hypot(depth - share * down)
 }

@@ -40,3 +40,10 @@ test "any point on a beam's line picks that beam" (water: Profile, beam: Beam, t
     expect nearest_beam(drawn, on_line) == beam
   }
 }
+
+test "a point beyond a segment's end is measured to that end" {
+  (from, to) = (Point { x: 0.0, depth: 0.0 }, Point { x: 10.0, depth: 0.0 })
+  expect distance_to_segment(from, to, Point { x: 13.0, depth: 4.0 }) == 5.0
+  expect distance_to_segment(from, to, Point { x: -3.0, depth: 4.0 }) == 5.0
+  expect distance_to_segment(from, from, Point { x: 3.0, depth: 4.0 }) == 5.0
+}
