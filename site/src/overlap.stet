@@ -191,6 +191,12 @@ pub proof fn stations_span_every_pass(pass: Swath, x: F64) {
   claim if covers(pass, x) { x.abs() <= F64(farthest_station) }
 }
 
+// README.md's own figures for the stations, and for the width that the page gives.
+pub proof fn stations_are_5_meters_apart(x: Int, overlap: Overlap) {
+  claim (Station.of(x) is not none) == (-700 <= x <= 700 and x % 5 == 0)
+  claim overlap.width() == 5 * overlap.gaps.size
+}
+
 // The rule in README.md's own figures, so that changing a constant above can't loosen it unnoticed.
 pub proof fn agrees_by_the_rule(left: Swath, right: Swath) {
   spec overlap = Overlap(left, right)
