@@ -38,6 +38,7 @@ refused 'over-limits.*sonar.read_beam' overlap '' \
   'pub fn spy(sea: sonar.Sea) -> sonar.Echo { sonar.read_beam(sea, 0, 0).echo }'
 refused 'over-limits.*depth_at' overlap '' \
   'pub fn spy(sea: sonar.Sea) -> F64 { sea.seabed.depth_at(0.0) }'
+refused 'private' overlap seabed 'pub fn spy() -> F64 { seabed.plain_depth }'
 refused 'over-limits.*revealed_sea' overlap job \
   'pub fn spy(work: job.Job) -> sonar.Sea? { work.revealed_sea() }'
 
@@ -45,3 +46,7 @@ refused 'over-limits.*revealed_sea' overlap job \
 refused 'private' agree '' 'pub view Spy() { <p>"{@current.site.sea.water.speeds[3]}"</p> }'
 refused 'over-limits.*real_sea' agree '' \
   'pub view Spy() { <p>"{@current.site.real_sea().water.speeds[3]}"</p> }'
+for ending in give_up sign_off; do
+  refused "other-route.*$ending" agree '' "task spy { $ending() }"
+  refused "other-route.*Job.$ending" agree '' "task spy { @jobs[0].$ending() }"
+done

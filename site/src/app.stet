@@ -6,9 +6,12 @@ import ./job
 import ./predict { Predict }
 import ./primer { Primer }
 
-// Only lesson 3's two buttons end a job, so no view can peek at the sea by ending a copy of one.
+// Only the view with lesson 3's two buttons ends a job, so no other can show the sea by ending a
+// job or a copy of one.
 claim never uses job.Job.give_up except [agree.give_up]
 claim never uses job.Job.sign_off except [agree.sign_off]
+claim never uses agree.give_up except [agree.Decision]
+claim never uses agree.sign_off except [agree.Decision]
 
 const config = site.Config { base: "./" }
 

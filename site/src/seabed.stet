@@ -1,7 +1,8 @@
 // The real seabed. Only the echoes and the drawings may use it, since a surveyor can't see it.
 import ./ray { Point }
 
-pub const plain_depth = 100.0
+// This is private, since package.stet can't limit who reads a constant.
+const plain_depth = 100.0
 
 // A bell-shaped rise in the seabed, or a hollow if its height is negative.
 pub data Mound { x: F64, height: F64, width: F64 }
