@@ -50,3 +50,6 @@ for ending in give_up sign_off; do
   refused "other-route.*$ending" agree '' "task spy { $ending() }"
   refused "other-route.*Job.$ending" agree '' "task spy { @jobs[0].$ending() }"
 done
+
+# The job
+refused 'other-route.*real_sea' job '' 'task spy { Console.print("{sites.all[0].real_sea().water.speeds[3]}") }'

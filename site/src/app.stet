@@ -5,6 +5,7 @@ import ./explore { Explore }
 import ./job
 import ./predict { Predict }
 import ./primer { Primer }
+import ./sites
 
 // Only the view with lesson 3's two buttons ends a job, so no other can show the sea by ending a
 // job or a copy of one.
@@ -12,6 +13,9 @@ claim never uses job.Job.give_up except [agree.give_up]
 claim never uses job.Job.sign_off except [agree.sign_off]
 claim never uses agree.give_up except [agree.Decision]
 claim never uses agree.sign_off except [agree.Decision]
+
+// A site's sea is read only by the two functions whose claims say what they give out.
+claim never uses sites.Site.real_sea except [job.Job.survey, job.Job.revealed_sea]
 
 const config = site.Config { base: "./" }
 
