@@ -3,7 +3,7 @@ import ./chart { Chart, Handles }
 import ./drawing { deepest, reach }
 import ./fan
 import ./gaps { GapChart }
-import ./job { Job, Spacing }
+import ./job { Job }
 import ./overlap { station_spacing }
 import ./result { PassTally }
 import ./scene { Fan, Ground, Legend, Scene, Ship, Soundings, Water }
@@ -129,7 +129,7 @@ view SpacingSlider() {
       step={job.spacing_step}
       disabled={@is_locked}
       number={@spacing}
-      on.slide={if Spacing.of(value) is some(valid) { @jobs[@chosen].space(valid) }}
+      on.slide={@jobs[@chosen].space(value)}
     />
   </label>
 }
@@ -151,7 +151,7 @@ fn start_over() {
 }
 
 fn next_site() {
-  @chosen = min(@chosen + 1, @jobs.size - 1)
+  @chosen += 1
   Window.focus("lesson-title")
 }
 

@@ -1,6 +1,6 @@
 // The chart of sound speed against depth, whose knots can be dragged.
 import ./drawing { deepest, percent_down }
-import ./profile { Knot, Profile, Speed, fastest, knot_count, knot_depth, slowest }
+import ./profile { Knot, Profile, fastest, knot_count, knot_depth, slowest }
 import ./ray { Point }
 import ./slider { Slider }
 
@@ -75,7 +75,7 @@ fn list_speeds(profile: Profile) -> Text { profile.speeds.map(speed => "{speed}"
 pub view Handles(profile: Profile, source: Source, on.change: Profile) {
   fn move(knot: Knot, speed: Int) {
     var moved = copy profile
-    moved.speeds[knot] = Speed.of(speed) else return
+    moved.speeds[knot] = speed
     on.change(moved)
   }
 

@@ -28,7 +28,7 @@ fn follow_click(event: PointerEvent) {
     depth: F64(deepest) * event.y / event.height,
   }
 
-  @followed = fan.nearest_beam(@real_tracks, clicked) else return
+  @followed = fan.nearest_beam(@real_tracks, clicked) else panic("a fan has beams")
 }
 
 pub view Explore(on.finish) {

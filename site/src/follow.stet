@@ -23,12 +23,7 @@ pub view Follower(beam: Beam, reading: Reading, struck: Point, outcome: Outcome,
   <section class="follower">
     <label>
       "Follow one beam"
-      <Slider
-        min="1"
-        max={beam_count}
-        number={@number}
-        on.slide={if Beam.of(value - 1) is some(chosen) { on.choose(chosen) }}
-      />
+      <Slider min="1" max={beam_count} number={@number} on.slide={on.choose(value - 1)}/>
     </label>
     <p>
       <b>"Beam {@number}"</b>
