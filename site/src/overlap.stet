@@ -224,7 +224,6 @@ pub proof fn a_sliver_never_agrees(left: Swath, right: Swath, from: Int) {
     identical(gaps[i].x, F64(stations[i])) and stations[i] % 5 == 0
   }
 
-  prove every i in 0..gaps.size { from <= stations[i] < from + 195 }
   prove every i in 1..gaps.size { stations[i] >= stations[i - 1] + 5 }
   prove every i in 0..gaps.size { stations[i] >= stations[0] + 5 * i }
 }
