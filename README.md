@@ -15,12 +15,24 @@ It's written in Stet, whose pages are experimental. It has only been tried in Ch
     stet prove          # proves the claims
     stet release        # writes the site to site/dist
 
+## Questions for the owner
+
+The brief doesn't settle these.
+
+1. **Should a sign-off count once the sea has been seen?** Today a trainee can give up, read the real profile, start the site over and earn its tick. The site could remember that she looked.
+2. **Should work outlast a reload?** Today the profiles, the score and the ticks all go. They could be kept in the browser.
+3. **Should agreement vouch for more than the overlap?** At Old valley, an odd profile can be signed off with soundings 4.3 m out beyond it. The page warns of that only afterward. Closer passes could be required.
+4. **Should the 200 m of overlap be exact?** It's counted in 5 m strips, so the width that's shown can be up to 5 m out, and a survey with 198.9 m can be signed off. It could be measured between the outermost soundings.
+5. **Should lesson 3's hint speak of the profile's shape?** It only says "faster" or "slower". After rough dragging no shift may be enough, and it then says each in turn for ever. One case is Old valley at 220 m, with 1545, 1521, 1510, 1491, 1475 and 1486.
+6. **Should a shift stop when a handle reaches the chart's edge?** Today the other handles go on, so shifting back doesn't restore the shape. The button could be disabled there.
+7. **Should only a handle itself take a press?** Today a press anywhere on its row moves it there. That suits a finger, but on a narrow screen the second half of a double click on "Start this site over" can land on a row.
+
 ## The rules that it keeps
 
 **Each beam yields exactly one sounding, or is listed as lost.**
 - Proved: every beam is in a pass's list of soundings or its list of lost beams, once, and never in both. A lost beam's reason fits what happened to its traced path (swath.stet, sonar.stet).
 - Proved: a steep beam is never lost, whatever is assumed, if the seabed is under water and no more than 200 m down (swath.stet).
-- Only tested: that the beams within 45° of the vertical count as steep, and that the page draws, counts and lists what's in those lists. No site in lesson 3 loses a beam, so the two tallies' counts never differ on the page. Each takes its name from the pass that it counts, and the names are tested.
+- Only tested: how the beams are aimed, so that those within 45° of the vertical count as steep, and that the page draws, counts and lists what's in those lists. No site in lesson 3 loses a beam, so the two tallies' counts never differ on the page. Each takes its name from the pass that it counts, and the names are tested.
 
 **When the profiles match, the soundings lie on the real seabed.**
 - Proved, for any profile and seabed: each echo then gives a sounding that isn't above the seabed, and has open water within a centimeter of it both across and down (swath.stet).
@@ -40,7 +52,7 @@ It's written in Stet, whose pages are experimental. It has only been tried in Ch
 - Only tested, at all three sites: what the page draws and says, including that a site's moral waits for a sign-off (hidden.tests).
 - Starting a site over hides its sea again, and lets you sign off although you've seen it. The seas are also in the page's script, so this is a lesson and not an exam.
 
-It's also proved that predicting again doesn't change a prediction, and that the quiz moves on only after one (quiz.stet). The rule that the page teaches, that too fast is a smile and too slow a frown, is only tested.
+It's also proved that predicting again doesn't change a prediction, and that the quiz moves on only after one (quiz.stet). The rule that the page teaches, that too fast is a smile and too slow a frown, is only tested, as is that the chart's shading gives each question's answer.
 
 The proofs are about calls that return, and none says what a view draws. Tracing a ray and placing an echo are proved never to panic. Elsewhere, an index or a `require` that the compiler can't prove is checked at run time, as are the sliders' values.
 
