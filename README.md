@@ -48,7 +48,7 @@ The brief doesn't settle these.
 
 **Lesson 3 hides the real sea until you sign off or give up.**
 - Proved: a job gives out its sea just when it has ended in one of those ways. Until then, its survey depends on the sea only through the beams' launches and echoes (job.stet).
-- Checked by the compiler: the page asks a site for its sea only through those two proved functions of job.stet, and only the view that has those two buttons can end a job (package.stet, app.stet). test/spies.sh tries other ways. Nothing would stop a new function in sites.stet, where the seas are written, from giving one away, so read changes to it with care.
+- Checked by the compiler: the page asks a site for its sea only through the two functions that this proof is about, and only the view with the buttons to sign off and give up can end a job (package.stet, app.stet). test/spies.sh tries other ways. Nothing would stop a new function in sites.stet, where the seas are written, from giving one away, so read changes to it with care.
 - Only tested, at all three sites: what the page draws and says, including that a site's moral waits for a sign-off (hidden.tests).
 - Starting a site over hides its sea again, and lets you sign off although you've seen it. The seas are also in the page's script, so this is a lesson and not an exam.
 
