@@ -6,7 +6,7 @@ A web page for survey trainees. It shows how an outdated sound speed profile cur
 2. **Predict the curl.** Say how the edges will curl before the soundings are shown. Six waters have stories, and later rounds are made up.
 3. **Match two passes.** The seabed and the real water are hidden. Bring two passes together, adjust the assumed profile until they agree, and sign off to see how near you were.
 
-The handles also work by touch and by the arrow keys, and a finger that scrolls past a slider leaves it as it was. Nothing is saved, so a reload starts over.
+The handles also work by touch and by the arrow keys, and a finger that scrolls past a slider leaves it as it was.
 
 It's written in Stet, whose pages are experimental. It has only been tried in Chromium.
 
@@ -15,17 +15,14 @@ It's written in Stet, whose pages are experimental. It has only been tried in Ch
     stet prove          # proves the claims
     stet release        # writes the site to site/dist
 
-## Questions for the owner
+## The owner's rules
 
-The brief doesn't settle these.
-
-1. **Should a sign-off count once the sea has been seen?** Today a trainee can give up, read the real profile, start the site over and earn its tick. The site could remember that she looked.
-2. **Should work outlast a reload?** Today the profiles, the score and the ticks all go. They could be kept in the browser.
-3. **Should agreement vouch for more than the overlap?** At Old valley, an odd profile can be signed off with soundings 4.3 m out beyond it. The page warns of that only afterward. Closer passes could be required.
-4. **Should the 200 m of overlap be exact?** It's counted in 5 m strips, so the width that's shown can be up to 5 m out, and a survey with 198.9 m can be signed off. It could be measured between the outermost soundings.
-5. **Should lesson 3's hint speak of the profile's shape?** It only says "faster" or "slower". After rough dragging no shift may be enough, and it then says each in turn for ever. One case is Old valley at 220 m, with 1545, 1521, 1510, 1491, 1475 and 1486.
-6. **Should a shift stop when a handle reaches the chart's edge?** Today the other handles go on, so shifting back doesn't restore the shape. The button could be disabled there.
-7. **Should only a handle itself take a press?** Today a press anywhere on its row moves it there. That suits a finger, but on a narrow screen the second half of a double click on "Start this site over" can land on a row.
+- **A sign-off after the sea has been seen is practice.** Only one that's made before that site's sea was first shown earns its tick. "Start this site over" hides the sea again and lets you sign off, and the page says, before and after, that this is practice. A tick that was earned stays.
+- **Agreement vouches only for the overlap,** and the page says so with "The passes agree". At Old valley, an odd profile can be signed off with soundings 4.3 m out beyond it.
+- **The overlap is counted in 5 m strips.** So the width that's shown can be up to 5 m out, and a survey with 198.9 m can be signed off.
+- **A press anywhere on a handle's row moves it there.**
+- **A reload starts everything over,** including the ticks. Nothing is saved.
+- **Lesson 1's legend has "Lost beam"** whenever a beam is drawn in pink dashes, which is when it has no echo.
 
 ## The rules that it keeps
 
