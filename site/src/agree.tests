@@ -1,6 +1,6 @@
 import test_tabs { BrowserTab, css }
 import ./ray { Point }
-import ./reading { corners, open_lesson, set_profile, soundings, tip }
+import ./reading { assumed_speeds, corners, open_lesson, set_profile, soundings, tip }
 
 with test_tabs
 
@@ -196,4 +196,22 @@ test "a gap beyond the outermost station stops a sign-off" {
   for shift in ["−5", "−5", "−5", "+1"] { tab.click(shift) }
   expect verdict(tab) == "They disagree by up to 0.53 m" and tab.is_disabled("Sign off the survey")
   expect tab.count(css(".gap-chart .too-wide")) == 1
+}
+
+fn open_site(name: Str, spacing: Int) -> BrowserTab {
+  tab = open_lesson("Match two passes")
+  tab.click(name)
+  tab.type("Distance between passes", "{spacing}")
+  tab
+}
+
+test "shifting toward the chart's edge and back keeps the profile's shape" {
+  tab = open_site("Sand banks", 240)
+  tab.type("Assumed speed at 0 m", "1548")
+  for shift in ["+5", "−5"] {
+    if tab.is_enabled(shift) { tab.click(shift) }
+  }
+
+  speeds = assumed_speeds(tab)
+  expect speeds.map(speed => speeds[0] - speed) == [0, 58, 62, 64, 66, 66]
 }

@@ -26,6 +26,11 @@ pub fn set_profile(tab: BrowserTab, source: Str, speeds: [Int]) {
   for knot, speed in speeds { tab.type("{source} speed at {knot * 20} m", "{speed}") }
 }
 
+// The speeds that the chart's dashed line is drawn through, from the surface down.
+pub fn assumed_speeds(tab: BrowserTab) -> List<Int> {
+  corners(tab, ".profile.assumed")[..6].map(corner => corner.x.to_int() else panic("not a speed"))
+}
+
 pub fn open_lesson(name: Str) -> BrowserTab {
   tab = open_tab("/")
   tab.click(role(:tab, name))
