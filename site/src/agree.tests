@@ -1,4 +1,5 @@
 import test_tabs { BrowserTab, css }
+import ./profile { Profile }
 import ./ray { Point }
 import ./reading { assumed_speeds, corners, open_lesson, set_profile, soundings, tip }
 
@@ -214,4 +215,20 @@ test "shifting toward the chart's edge and back keeps the profile's shape" {
 
   speeds = assumed_speeds(tab)
   expect speeds.map(speed => speeds[0] - speed) == [0, 58, 62, 64, 66, 66]
+}
+
+test "a shift button moves all six handles alike, or is disabled just when it can't" (
+  start: Profile,
+) {
+  tab = open_lesson("Match two passes")
+  for (button, change) in [("−5", -5), ("−1", -1), ("+1", 1), ("+5", 5)] {
+    set_profile(tab, "Assumed", start.speeds)
+    moved = start.speeds.map(speed => speed + change)
+    if moved.all(speed => 1450 <= speed <= 1550) {
+      tab.click(button)
+      expect assumed_speeds(tab) == moved
+    } else {
+      expect tab.is_disabled(button)
+    }
+  }
 }

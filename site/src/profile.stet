@@ -48,6 +48,8 @@ pub fn Profile.mean_speed(self) -> F64 {
 
 // Moves the whole profile, though no knot goes past the limits.
 pub fn Profile.shifted(self, change: Int) -> Profile {
+  claim every knot: Knot { result.speeds[knot] == @speeds[knot] + change }
+
   var moved = copy self
   for edit speed in moved.speeds { speed = (speed + change).clamp(slowest, fastest) }
   moved
