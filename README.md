@@ -49,6 +49,10 @@ It's written in Stet, whose pages are experimental. It has only been tried in Ch
 - Only tested, at all three sites: what the page draws and says, including that a site's moral waits for a sign-off (hidden.tests).
 - Starting a site over hides its sea again, and lets you sign off although you've seen it. The seas are also in the page's script, so this is a lesson and not an exam.
 
+**A shift never changes the profile's shape.** A shift button is disabled if it would take a handle below 1450 or above 1550, and a note beside the buttons then says why.
+- Proved: a shift moves all six speeds by the same amount, and is refused just when one would leave that range (profile.stet).
+- Only tested: that the buttons make those shifts, which are disabled, and the note.
+
 It's also proved that predicting again doesn't change a prediction, and that the quiz moves on only after one (quiz.stet). The rule that the page teaches, that too fast is a smile and too slow a frown, is only tested, as is that the chart's shading gives each question's answer.
 
 The proofs are about calls that return, and none says what a view draws. Tracing a ray and placing an echo are proved never to panic. Elsewhere, an index or a `require` that the compiler can't prove is checked at run time, as are the sliders' values.

@@ -102,18 +102,25 @@ view Picture() {
   </Scene>
 }
 
+const shifts = [-5, -1, 1, 5]
+
+fn shift(change: Int) {
+  if @current.assumed.shifted(change) is some(moved) { @jobs[@chosen].assume(moved) }
+}
+
 view Shifter() {
+  live blocked = shifts.filter(change => @current.assumed.shifted(change) is none)
+
   <div class="shifter" role="group" aria-labelledby="shifter-label">
     <span id="shifter-label">"Shift the whole profile, m/s"</span>
-    for change in [-5, -1, 1, 5] {
-      <button
-        class="small"
-        disabled={@is_locked}
-        on.click={@jobs[@chosen].assume(@current.assumed.shifted(change))}
-      >
+    for change in shifts {
+      <button class="small" disabled={@is_locked or @blocked.has(change)} on.click={shift(change)}>
         if change < 0 { "−{-change}" } else { "+{change}" }
       </button>
     }
+    <span role="status">
+      if not @is_locked and not @blocked.is_empty() { "A handle is at or near the chart's edge." }
+    </span>
   </div>
 }
 

@@ -6,6 +6,7 @@ import ./reading { assumed_speeds, corners, open_lesson, set_profile, soundings,
 with test_tabs
 
 const real_cable_water = [1508, 1502, 1488, 1480, 1477, 1476]
+const edge_note = "A handle is at or near the chart's edge."
 
 fn open_overlapped() -> BrowserTab {
   tab = open_lesson("Match two passes")
@@ -220,15 +221,43 @@ test "shifting toward the chart's edge and back keeps the profile's shape" {
 test "a shift button moves all six handles alike, or is disabled just when it can't" (
   start: Profile,
 ) {
+  set_time_limit(120s)
   tab = open_lesson("Match two passes")
-  for (button, change) in [("−5", -5), ("−1", -1), ("+1", 1), ("+5", 5)] {
-    set_profile(tab, "Assumed", start.speeds)
-    moved = start.speeds.map(speed => speed + change)
+  set_profile(tab, "Assumed", start.speeds)
+  for (button, change) in [("−5", -5), ("+5", 5), ("+1", 1), ("−1", -1)] {
+    moved = assumed_speeds(tab).map(speed => speed + change)
     if moved.all(speed => 1450 <= speed <= 1550) {
       tab.click(button)
       expect assumed_speeds(tab) == moved
     } else {
-      expect tab.is_disabled(button)
+      expect tab.is_disabled(button) and tab.is_visible(edge_note)
     }
   }
+}
+
+test "the note about the chart's edge shows just when a shift is disabled for that" {
+  tab = open_site("Sand banks", 240)
+  (speed, disabled): (Int, List<Text>) = each(
+    (1450, ["−5", "−1"]),
+    (1451, ["−5"]),
+    (1454, ["−5"]),
+    (1455, []),
+    (1545, []),
+    (1546, ["+5"]),
+    (1549, ["+5"]),
+    (1550, ["+1", "+5"]),
+  )
+  tab.type("Assumed speed at 60 m", "{speed}")
+  expect tab.texts(css(".shifter button:disabled")) == disabled
+  expect tab.is_visible(edge_note) == not disabled.is_empty()
+}
+
+test "the shift buttons stay under the pointer when the note appears" {
+  tab = open_site("Sand banks", 240)
+  tab.resize(each(360, 700, 1280), 800)
+  tab.type("Assumed speed at 0 m", "1545")
+  before = tab.bounding_box("+1").y - tab.bounding_box(css(".chart")).y
+  tab.click("+1")
+  expect tab.is_visible(edge_note)
+  expect tab.bounding_box("+1").y - tab.bounding_box(css(".chart")).y == before
 }

@@ -22,20 +22,24 @@ test "the true profile agrees at every spacing that overlaps enough" {
   }
 }
 
-// Shifts the profile the way that the page's hint says, in ever smaller steps.
-fn follow_hints(edit job: Job) {
+// Drags every handle against the passes' curl, in ever smaller steps, as far as the chart allows.
+fn drag_toward_agreement(edit job: Job) {
   for step in [16, 16, 8, 4, 2, 1, 1, 1] {
     if verdict(job) == :agree { return }
-    job.assume(
-      job.assumed.shifted(if job.survey().overlap.edges_ride_high() { -step } else { step })
-    )
+    change = if job.survey().overlap.edges_ride_high() { -step } else { step }
+    var dragged = copy job.assumed
+    for edit speed in dragged.speeds {
+      speed = (speed + change).clamp(profile.slowest, profile.fastest)
+    }
+
+    job.assume(dragged)
   }
 }
 
 test "following the hint is enough to finish each site" {
   var job = Job(sites.all[each(0..3)])
   job.space(each(160, 200, 240))
-  follow_hints(edit job)
+  drag_toward_agreement(edit job)
   expect verdict(job) == :agree
 }
 
@@ -52,7 +56,7 @@ test "passes that agree are near the real seabed, even with an odd profile" (
 
   job.assume(odd)
   job.space(spacing)
-  follow_hints(edit job)
+  drag_toward_agreement(edit job)
   if verdict(job) != :agree { return }
   expect worst_error_in_overlap(job) < 1.5
 

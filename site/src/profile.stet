@@ -46,11 +46,14 @@ pub fn Profile.mean_speed(self) -> F64 {
   F64(2 * @speeds.sum() - ends) / F64(2 * (knot_count - 1))
 }
 
-// Moves the whole profile, though no knot goes past the limits.
-pub fn Profile.shifted(self, change: Int) -> Profile {
-  claim every knot: Knot { result.speeds[knot] == @speeds[knot] + change }
+// Moves the whole profile and keeps its shape. It's none if a knot would go past the limits.
+pub fn Profile.shifted(self, change: Int) -> Profile? {
+  claim (result is not none) == every knot: Knot { 1450 <= @speeds[knot] + change <= 1550 }
+  claim if result is some(shifted) {
+    every knot: Knot { shifted.speeds[knot] == @speeds[knot] + change }
+  }
 
   var moved = copy self
-  for edit speed in moved.speeds { speed = (speed + change).clamp(slowest, fastest) }
+  for edit speed in moved.speeds { speed = try Speed.of(speed + change) }
   moved
 }

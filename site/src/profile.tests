@@ -19,5 +19,6 @@ test "the mean speed is that of a sample from every meter" (profile: Profile) {
   expect profile.mean_speed().is_near(total / 100.0, 1e-6)
 }
 
-expect summer.shifted(25) == Profile([1550, 1545, 1515, 1505, 1505, 1495])
-expect summer.shifted(-25) == Profile([1505, 1495, 1465, 1455, 1455, 1450])
+expect summer.shifted(20) == Profile([1550, 1540, 1510, 1500, 1500, 1490])
+expect summer.shifted(-20) == Profile([1510, 1500, 1470, 1460, 1460, 1450])
+expect summer.shifted(21) is none and summer.shifted(-21) is none

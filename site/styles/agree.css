@@ -11,8 +11,11 @@
 .sites button { flex: auto; gap: 0.25rem; padding-inline: 0.3rem }
 
 .shifter, .gap-chart { min-height: 7rem; border-top: 1px solid var(--edge) }
-.shifter { display: grid; grid-template-columns: repeat(4, 1fr); gap: 0.4rem 0.3rem; align-content: center; padding: 0 1.5rem }
+
+/* The buttons are at the top, so they stay under the pointer when the note appears below them. */
+.shifter { display: grid; grid-template-columns: repeat(4, 1fr); gap: 0.4rem 0.3rem; align-content: start; padding: 0.7rem 1.5rem 0.3rem }
 .shifter span { grid-column: 1 / -1; color: var(--muted-foreground) }
+.shifter [role="status"] { color: var(--warning) }
 .shifter button { min-width: 0; padding-inline: 0; color: var(--assumed) }
 
 .gap-chart { background: var(--night) }
