@@ -261,3 +261,25 @@ test "the shift buttons stay under the pointer when the note appears" {
   expect tab.is_visible(edge_note)
   expect tab.bounding_box("+1").y - tab.bounding_box(css(".chart")).y == before
 }
+
+fn hint(tab: BrowserTab) -> Text {
+  if not tab.is_visible(css(".hint p")) { tab.click(css(".hint summary")) }
+  tab.texts(css(".hint p"))[0]
+}
+
+// Which of its three answers the hint gives.
+fn advice(tab: BrowserTab) -> List<Text> {
+  words: List<Text> = ["faster", "slower", "shape"]
+  words.filter(word => hint(tab).contains(word))
+}
+
+test "where no shift is enough, the hint speaks of the shape, and leads there from either side" {
+  tab = open_site("Old valley", 220)
+  set_profile(tab, "Assumed", [1545, 1521, 1510, 1491, 1475, 1486])
+  expect verdict(tab) == "They disagree by up to 0.56 m" and advice(tab) == ["shape"]
+  tab.click("+1")
+  expect verdict(tab) == "They disagree by up to 0.75 m" and advice(tab) == ["slower"]
+  tab.click("−1")
+  tab.click("−1")
+  expect verdict(tab) == "They disagree by up to 0.85 m" and advice(tab) == ["faster"]
+}
