@@ -3,6 +3,7 @@ import ./chart { Chart, Handles }
 import ./drawing { deepest, reach }
 import ./fan
 import ./gaps { GapChart }
+import ./hint
 import ./job { Job }
 import ./overlap { station_spacing }
 import ./result { PassTally }
@@ -171,7 +172,9 @@ view Decision() {
     </button>
     <button class="ghost" on.click={give_up()}>"Give up and look"</button>
   </div>
-  if @verdict == :disagree { <Hint overlap={@survey.overlap}/> }
+  if @verdict == :disagree {
+    <Hint way={hint.helpful_shift(@survey, @current.assumed)}/>
+  }
 }
 
 view Debrief(sea: Sea) {

@@ -1,4 +1,5 @@
 // Surveying one site with two passes, and signing it off once they agree.
+import ./hint { Way }
 import ./overlap { Overlap }
 import ./profile { Profile }
 import ./ray { ShipX }
@@ -101,6 +102,41 @@ pub proof fn only_echoes_show(a: Job, b: Job) {
 
   claim identical(a.survey(), b.survey())
   claim identical(a.revealed_sea(), b.revealed_sea())
+}
+
+// The widest gap that the page would show if the trainee tried this profile.
+spec fn widest_gap_with(job: Job, assumed: Profile) -> F64? {
+  run_survey(job.site.real_sea(), job.spacing, assumed).overlap.widest_gap()?.size()
+}
+
+spec fn hint_with(job: Job, assumed: Profile) -> Way? {
+  hint.helpful_shift(run_survey(job.site.real_sea(), job.spacing, assumed), assumed)
+}
+
+spec fn shift_narrows(job: Job, change: Int) -> Bool {
+  job.assumed.shifted(change) is some(moved)
+    and widest_gap_with(job, moved) is some(after)
+    and widest_gap_with(job, job.assumed) is some(before)
+    and after < before
+}
+
+// The hint names a shift of 1 m/s that's allowed and narrows the widest gap, if there is one.
+pub proof fn hint_is_true(job: Job) {
+  spec way = hint.helpful_shift(job.survey(), job.assumed)
+  claim if way == :slower { shift_narrows(job, -1) }
+  claim if way == :faster { shift_narrows(job, 1) }
+  claim if way is none { not shift_narrows(job, -1) and not shift_narrows(job, 1) }
+}
+
+// The harm would be to lead the trainee round in a circle, of any length.
+pub proof fn hint_never_leads_back(job: Job, tried: [Profile]) {
+  require tried.size >= 2
+  require every step in 1..tried.size {
+    hint_with(job, tried[step - 1]) is some(way)
+      and tried[step - 1].shifted(way.change) == tried[step]
+  }
+
+  claim tried[tried.size - 1] != tried[0]
 }
 
 pub fn Job.assume(edit self, profile: Profile) {

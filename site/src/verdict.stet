@@ -1,4 +1,5 @@
 // What the overlap says, in words. These views are given nothing but the overlap.
+import ./hint { Way }
 import ./overlap { Overlap, least_width, tolerance }
 import ./wording { at_most, meters }
 
@@ -34,11 +35,11 @@ pub view Verdict(overlap: Overlap) {
   </div>
 }
 
-pub view Hint(overlap: Overlap) {
+pub view Hint(way: Way?) {
   <details class="hint">
     <summary>"Give me a hint"</summary>
     <p>
-      if overlap.edges_ride_high() {
+      if way == :slower {
         "Each pass's edge rides above the other pass. They're smiling, so try a slower profile."
       } else {
         "Each pass's edge droops below the other pass. They're frowning, so try a faster profile."
