@@ -41,13 +41,18 @@ It's written in Stet, whose pages are experimental. It has only been tried in Ch
 - Proved: they agree exactly when there are at least 40 such stations, and no gap at one of those stations or soundings is over 0.5 m. Each station stands for a 5 m strip, so that counts as 200 m, though the first and last may be just 195 m apart (overlap.stet).
 - Proved: a survey that's signed off is one whose passes agree. Those passes are at least 160 m apart, and are made of the real sea's echoes, placed with the trainee's profile. A survey that agrees can be signed off unless she has given up, and then can't be adjusted (job.stet).
 - Checked by the compiler: the judge is given only the two passes. It can't read a site's sea, ask a job for it, ping a sea or look up a seabed's depth (sites.stet, package.stet). test/spies.sh tries each of those, and expects to be refused.
-- Only tested: that no gap between the soundings is wider than those at them, the hint, and the figures that the page prints. Tests also find that at the three sites, passes that agree are within 1.5 m of the real seabed where they overlap. Outside the overlap they can be several meters out, and the page warns of that.
+- Only tested: that no gap between the soundings is wider than those at them, and the figures that the page prints. Tests also find that at the three sites, passes that agree are within 1.5 m of the real seabed where they overlap. Outside the overlap they can be several meters out, and the page warns of that.
 
 **Lesson 3 hides the real sea until you sign off or give up.**
 - Proved: a job gives out its sea just when it has ended in one of those ways. Until then, its survey depends on the sea only through the beams' launches and echoes (job.stet).
 - Checked by the compiler: the page asks a site for its sea only through the two functions that this proof is about, and only the view with the buttons to sign off and give up can end a job (package.stet, app.stet). test/spies.sh tries other ways. Nothing would stop a new function in sites.stet, where the seas are written, from giving one away, so read changes to it with care.
 - Only tested, at all three sites: what the page draws and says, including that a site's moral waits for a sign-off (hidden.tests).
 - Starting a site over hides its sea again, and lets you sign off although you've seen it. The seas are also in the page's script, so this is a lesson and not an exam.
+
+**Following the hint 1 m/s at a time always narrows the widest gap.** It says "faster" or "slower" when a shift of 1 m/s that way is allowed and narrows the widest gap. It adds that the passes smile or frown, unless their edges lean against that advice, which is rare. If neither shift would do, it says to change the profile's shape or go back to the old profile. It doesn't say which handle to move.
+- Proved: the shift that the hint picks is allowed and narrows the widest gap, and it picks none only if there's no such shift. So while the passes stay the same distance apart, following it never comes back to a profile (job.stet).
+- Checked by the compiler: the hint is given only the passes and the assumed profile, and has the same limits as the judge (package.stet).
+- Only tested: the hint's words, and that it leads to agreement from each stale profile at 160, 200 and 240 m. From another profile it may stop short, or narrow the overlap until that's too little to judge.
 
 **A shift never changes the profile's shape.** A shift button is disabled if it would take a handle below 1450 or above 1550, and a note beside the buttons then says why.
 - Proved: a shift moves all six speeds by the same amount, and is refused just when one would leave that range (profile.stet).
@@ -73,7 +78,7 @@ It's all in site/src, with each file's tests beside it. The one script is in tes
 |-|-|
 | profile, ray, seabed, sonar | The real world, from water to echo times |
 | swath, curl, overlap | From echo times to soundings, their shape and their agreement |
-| quiz, questions, job, sites, waters | The lessons' rules and material |
+| quiz, questions, job, hint, sites, waters | The lessons' rules and material |
 | explore, predict, agree | The three lessons' state and views |
 | fan, drawing, wording | Lines, colors and words, as plain functions |
 | app, chart, slider, scene, gaps, follow, result, verdict, beam_log, primer | The other views |

@@ -42,6 +42,11 @@ refused 'private' overlap seabed 'pub fn spy() -> F64 { seabed.plain_depth }'
 refused 'over-limits.*revealed_sea' overlap job \
   'pub fn spy(work: job.Job) -> sonar.Sea? { work.revealed_sea() }'
 
+# The hint
+refused 'over-limits.*real_sea' hint sites 'pub const spy = sites.all[0].real_sea()'
+refused 'over-limits.*revealed_sea' hint sonar \
+  'pub fn spy(work: job.Job) -> sonar.Sea? { work.revealed_sea() }'
+
 # Lesson 3
 refused 'private' agree '' 'pub view Spy() { <p>"{@current.site.sea.water.speeds[3]}"</p> }'
 refused 'over-limits.*real_sea' agree '' \

@@ -173,7 +173,7 @@ view Decision() {
     <button class="ghost" on.click={give_up()}>"Give up and look"</button>
   </div>
   if @verdict == :disagree {
-    <Hint way={hint.helpful_shift(@survey, @current.assumed)}/>
+    <Hint overlap={@survey.overlap} way={hint.helpful_shift(@survey, @current.assumed)}/>
   }
 }
 

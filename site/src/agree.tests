@@ -281,5 +281,48 @@ test "where no shift is enough, the hint speaks of the shape, and leads there fr
   expect verdict(tab) == "They disagree by up to 0.75 m" and advice(tab) == ["slower"]
   tab.click("−1")
   tab.click("−1")
-  expect verdict(tab) == "They disagree by up to 0.85 m" and advice(tab) == ["faster"]
+
+  // The gap is just over 0.85 m, and the page rounds up.
+  expect verdict(tab) == "They disagree by up to 0.86 m" and advice(tab) == ["faster"]
+}
+
+test "from each stale profile, the hint leads to agreement 1 m/s at a time" {
+  (site, word, button, presses) = each(
+    ("Cable route", "They're smiling, so try a slower profile.", "−1", 15),
+    ("Sand banks", "They're frowning, so try a faster profile.", "+1", 23),
+    ("Old valley", "They're frowning, so try a faster profile.", "+1", 21),
+  )
+  tab = open_site(site, 160)
+  for _ in 0..presses {
+    expect verdict(tab).starts_with("They disagree") and hint(tab).ends_with(word)
+    tab.click(button)
+  }
+
+  expect verdict(tab) == "The passes agree"
+}
+
+test "the hint speaks of the shape once the shift that would help isn't allowed" {
+  tab = open_site("Sand banks", 240)
+  tab.type("Assumed speed at 0 m", "1548")
+  expect tab.texts(css(".shifter button:disabled")) == ["+5"] and tab.is_visible(edge_note)
+  expect advice(tab) == ["faster"]
+
+  for _ in 0..2 { tab.click("+1") }
+  expect assumed_speeds(tab) == [1550, 1492, 1488, 1486, 1484, 1484]
+  expect tab.texts(css(".shifter button:disabled")) == ["+1", "+5"]
+  expect hint(tab)
+    == "Shifting further won't help. Drag the handles to change the profile's shape, "
+      + "or go back to the old profile."
+
+  for _ in 0..2 { tab.click("−1") }
+  expect assumed_speeds(tab) == [1548, 1490, 1486, 1484, 1482, 1482]
+}
+
+test "a shift that helps is named even when the edges lean the other way" {
+  tab = open_site("Old valley", 180)
+  set_profile(tab, "Assumed", [1533, 1543, 1493, 1508, 1467, 1461])
+  expect verdict(tab) == "They disagree by up to 1.36 m"
+  expect hint(tab) == "To narrow the widest gap, try a slower profile."
+  tab.click("−1")
+  expect verdict(tab) == "They disagree by up to 0.92 m"
 }

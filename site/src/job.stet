@@ -16,6 +16,7 @@ pub const spacing_step = 20
 pub type Spacing = Int where closest <= it <= farthest and it % spacing_step == 0
 
 pub data Pass { ship_x: ShipX, readings: List<Reading>, swath: Swath }
+  where readings.size == sonar.beam_count
 
 // A pass's echoes come from the real sea, and are placed with the assumed profile.
 spec fn is_run_from(pass: Pass, ship_x: ShipX, sea: Sea, assumed: Profile) -> Bool {
@@ -137,6 +138,11 @@ pub proof fn hint_never_leads_back(job: Job, tried: [Profile]) {
   }
 
   claim tried[tried.size - 1] != tried[0]
+  claim widest_gap_with(job, tried[0]) is some(first)
+    and widest_gap_with(job, tried[tried.size - 1]) is some(last)
+    and last < first
+
+  if tried.size > 2 { hint_never_leads_back(job, tried[..tried.size - 1]) }
 }
 
 pub fn Job.assume(edit self, profile: Profile) {

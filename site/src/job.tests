@@ -39,7 +39,11 @@ fn drag_toward_agreement(edit job: Job) {
 test "following the hint is enough to finish each site" {
   var job = Job(sites.all[each(0..3)])
   job.space(each(160, 200, 240))
-  drag_toward_agreement(edit job)
+  while verdict(job) != :agree {
+    way = hint.helpful_shift(job.survey(), job.assumed) else panic("the hint gave up")
+    job.assume(job.assumed.shifted(way.change) else panic("the shift isn't allowed"))
+  }
+
   expect verdict(job) == :agree
 }
 

@@ -1,4 +1,4 @@
-// What the overlap says, in words. These views are given nothing but the overlap.
+// What the overlap says, in words. These views are given nothing of the sea.
 import ./hint { Way }
 import ./overlap { Overlap, least_width, tolerance }
 import ./wording { at_most, meters }
@@ -35,15 +35,21 @@ pub view Verdict(overlap: Overlap) {
   </div>
 }
 
-pub view Hint(way: Way?) {
+pub view Hint(overlap: Overlap, way: Way?) {
   <details class="hint">
     <summary>"Give me a hint"</summary>
-    <p>
-      if way == :slower {
-        "Each pass's edge rides above the other pass. They're smiling, so try a slower profile."
-      } else {
-        "Each pass's edge droops below the other pass. They're frowning, so try a faster profile."
-      }
-    </p>
+    <p>{hint_words(way, overlap.edges_ride_high())}</p>
   </details>
+}
+
+table hint_words(way: Way?, edges_ride_high: Bool) -> Str {
+  some(:slower) | true  => "Each pass's edge rides above the other pass. They're smiling, so try a slower profile."
+  some(:faster) | false => "Each pass's edge droops below the other pass. They're frowning, so try a faster profile."
+  some(:slower) | false => "To narrow the widest gap, try a slower profile."
+  some(:faster) | true  => "To narrow the widest gap, try a faster profile."
+  none          | _     => "Shifting further won't help. Drag the handles to change the profile's shape, or go back to the old profile."
+}
+
+test "the hint's words name its way, whichever way the edges lean" (way: Way, ride_high: Bool) {
+  expect hint_words(way, ride_high).ends_with("try a {way.name} profile.")
 }
