@@ -49,10 +49,10 @@ It's written in Stet, whose pages are experimental. It has only been tried in Ch
 - Only tested, at all three sites: what the page draws and says, including that a site's moral waits for a sign-off (hidden.tests).
 - Starting a site over hides its sea again, and lets you sign off although you've seen it. The seas are also in the page's script, so this is a lesson and not an exam.
 
-**Following the hint 1 m/s at a time always narrows the widest gap.** It says "faster" or "slower" when a shift of 1 m/s that way is allowed and narrows the widest gap. It adds that the passes smile or frown, unless their edges lean against that advice, which is rare. If neither shift would do, it says to change the profile's shape or go back to the old profile. It doesn't say which handle to move.
+**Following the hint 1 m/s at a time always narrows the widest gap.** It says "faster" or "slower" when a shift of 1 m/s that way is allowed and narrows the widest gap. It adds that the passes smile or frown, unless their edges lean against that advice, which is rare. If neither shift would do, it says to change the profile's shape or go back to the old profile. It doesn't say which handle to move. "Use the old profile" restores the site's stale profile and changes nothing else. It's disabled when that profile is in use, or the survey is signed off.
 - Proved: the shift that the hint picks is allowed and narrows the widest gap, and it picks none only if there's no such shift. So while the passes stay the same distance apart, following it never comes back to a profile (job.stet).
 - Checked by the compiler: the hint is given only the passes and the assumed profile, and has the same limits as the judge (package.stet).
-- Only tested: the hint's words, and that it leads to agreement from each stale profile at 160, 200 and 240 m. From another profile it may stop short, or narrow the overlap until that's too little to judge.
+- Only tested: that button, the hint's words, and that it leads to agreement from each stale profile at 160, 200 and 240 m. From another profile it may stop short, or narrow the overlap until that's too little to judge.
 
 **A shift never changes the profile's shape.** A shift button is disabled if it would take a handle below 1450 or above 1550, and a note beside the buttons then says why.
 - Proved: a shift moves all six speeds by the same amount, and is refused just when one would leave that range (profile.stet).

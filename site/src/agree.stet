@@ -48,6 +48,15 @@ pub view Agree() {
     <GapChart overlap={@survey.overlap} half_width={@half_width}/>
   </div>
   <div class="controls">
+    <div class="row">
+      <button
+        class="small"
+        disabled={@is_locked or @current.assumed == @current.site.stale}
+        on.click={@jobs[@chosen].assume(@current.site.stale)}
+      >
+        "Use the old profile"
+      </button>
+    </div>
     <Verdict overlap={@survey.overlap}/>
     if @current.revealed_sea() is some(sea) { <Debrief sea={sea}/> } else { <Decision/> }
     <div>

@@ -16,6 +16,10 @@ fn open_overlapped() -> BrowserTab {
 
 fn verdict(tab: BrowserTab) -> Text { tab.texts(css(".verdict h3"))[0] }
 
+fn ticks(tab: BrowserTab) -> List<Bool> {
+  tab.texts(css(".sites button")).map(label => label.contains("✓"))
+}
+
 test "even the true profile isn't judged until the passes overlap enough" {
   tab = open_lesson("Match two passes")
   set_profile(tab, "Assumed", real_cable_water)
@@ -316,6 +320,15 @@ test "the hint speaks of the shape once the shift that would help isn't allowed"
 
   for _ in 0..2 { tab.click("−1") }
   expect assumed_speeds(tab) == [1548, 1490, 1486, 1484, 1482, 1482]
+
+  tab.click("Use the old profile")
+  expect assumed_speeds(tab) == [1494, 1490, 1486, 1484, 1482, 1482]
+  expect tab.is_disabled("Use the old profile") and tab.value("Distance between passes") == "240"
+  expect tab.count(css(".seabed")) == 0
+
+  set_profile(tab, "Assumed", [1532, 1528, 1512, 1496, 1488, 1486])
+  tab.click("Sign off the survey")
+  expect ticks(tab) == [false, true, false] and tab.is_disabled("Use the old profile")
 }
 
 test "a shift that helps is named even when the edges lean the other way" {
@@ -325,4 +338,18 @@ test "a shift that helps is named even when the edges lean the other way" {
   expect hint(tab) == "To narrow the widest gap, try a slower profile."
   tab.click("−1")
   expect verdict(tab) == "They disagree by up to 0.92 m"
+}
+
+test "going back to the old profile changes nothing else, even after giving up" {
+  tab = open_site("Cable route", 240)
+  tab.click("−5")
+  tab.click("Old valley")
+  tab.type("Distance between passes", "300")
+  if each(false, true) { tab.click("Give up and look") }
+  before = tab.screen()
+  tab.click("+1")
+  tab.click("Use the old profile")
+  expect tab.screen() == before
+  tab.click("Cable route")
+  expect assumed_speeds(tab)[0] == 1519
 }
