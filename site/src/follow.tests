@@ -56,3 +56,12 @@ test "a click on a beam just above the seabed follows that beam" {
   tab.pointer_up()
   expect tab.value("Follow one beam") == "59"
 }
+
+test "a click on a dot follows its own beam, though another beam's line runs under it" {
+  tab = open_tab("/")
+  tab.resize(each(360, 800, 1280, 1920), 800)
+  tab.point_at(css(".pickable > svg:first-child"), 222.6, 92.2)
+  tab.pointer_down()
+  tab.pointer_up()
+  expect tab.value("Follow one beam") == "56"
+}
