@@ -1,5 +1,7 @@
 import test_tabs { BrowserTab, css, open_tab }
-import ./reading { set_profile, tip }
+import ./fan
+import ./reading { set_profile, soundings, tip }
+import ./waters { Season }
 
 with test_tabs
 
@@ -64,4 +66,52 @@ test "a click on a dot follows its own beam, though another beam's line runs und
   tab.pointer_down()
   tab.pointer_up()
   expect tab.value("Follow one beam") == "56"
+}
+
+// A place in the picture, in pixels from its top left corner.
+data Pixel { x: F64, y: F64 }
+
+fn beam_followed_from(tab: BrowserTab, pixel: Pixel) -> Int {
+  tab.point_at(css(".pickable"), pixel.x, pixel.y)
+  tab.pointer_down()
+  tab.pointer_up()
+  (tab.value("Follow one beam").to_int() else panic("not a beam's number")) - 1
+}
+
+// The radii are those of stage.css. Meltwater loses its first seven beams, so its dots can't be
+// told by their order.
+test "any click on a dot follows the nearest dot, and one just off the dots the nearest beam" {
+  set_time_limit(120s)
+  (width, radius) = each((360, 1.5), (800, 2.0), (1280, 3.2), (1920, 3.5))
+  (season, first_beam) = each((Season.spring, 0), (Season.melt, 7))
+  tab = open_tab("/")
+  tab.resize(width, 800)
+  tab.click(season.label)
+  plot = tab.bounding_box(css(".pickable"))
+  (across, down) = (plot.width / 780.0, plot.height / 160.0)
+  dots = soundings(tab).map(dot => Pixel { x: (dot.x + 390.0) * across, y: dot.depth * down })
+  tracks = fan.tracks(sonar.ping(sonar.Sea { water: season.water }, 0), season.water)
+
+  for number in [0, 1, 12, dots.size / 2, dots.size - 6, dots.size - 1] {
+    dot = dots[number]
+    for eighth in 0..8 {
+      turn = (45.0 * F64(eighth)).to_radians()
+      rim = Pixel { x: dot.x + 0.95 * radius * turn.cos(), y: dot.y + 0.95 * radius * turn.sin() }
+      distances = dots.map(other => (other.x - rim.x).hypot(other.y - rim.y))
+      nearest = distances.find_where(distance => distance == distances.min()) else panic("no dots")
+      expect beam_followed_from(tab, rim) == first_beam + nearest
+    }
+
+    // The browser gives a click's place in whole pixels of the window, so these are on such pixels.
+    for side in [-1.0, 1.0] {
+      off = Pixel {
+        x: (plot.x + dot.x).round() - plot.x + 0.001,
+        y: (plot.y + dot.y + side * (radius + 2.0)).round() - plot.y + 0.001,
+      }
+
+      expect dots.all(other => (other.x - off.x).hypot(other.y - off.y) > radius)
+      expect beam_followed_from(tab, off)
+        == fan.nearest_beam(tracks, Point { x: off.x / across - 390.0, depth: off.y / down })
+    }
+  }
 }
