@@ -2,7 +2,7 @@
 
 A web page for survey trainees. It shows how an outdated sound speed profile curls a flat seabed into a smile or a frown, and how to catch that. It has three lessons:
 
-1. **Bend the beams.** Drag the real or the assumed profile, and watch 61 beams bend and their soundings move. Click a beam to follow it, or open the log of them all.
+1. **Bend the beams.** Drag the real or the assumed profile, and watch 61 beams bend and their soundings move. Click a beam or its sounding to follow it, or open the log of them all.
 2. **Predict the curl.** Say how the edges will curl before the soundings are shown. Six waters have stories, and later rounds are made up.
 3. **Match two passes.** The seabed and the real water are hidden. Bring two passes together, adjust the assumed profile until they agree, and sign off to see how near you were.
 
@@ -22,6 +22,7 @@ It's written in Stet, whose pages are experimental. It has only been tried in Ch
 - **The overlap is counted in 5 m strips.** So the width that's shown can be up to 5 m out, and a survey with 198.9 m can be signed off.
 - **A press anywhere on a handle's row moves it there.**
 - **A reload starts everything over,** including the ticks. Nothing is saved.
+- **A click on a yellow dot follows that dot's own beam,** at whatever size it's drawn. Where dots overlap, the nearest on the screen wins. Any other click follows the nearest real beam, even one on the pale ring around the followed dot. This is only tested, at four widths of screen.
 - **Lesson 1's legend has "Lost beam"** whenever a beam is drawn in pink dashes, which is when it has no echo.
 
 ## The rules that it keeps

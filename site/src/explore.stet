@@ -1,7 +1,8 @@
 // The first lesson, in which both profiles can be dragged and nothing is hidden.
+import browser
 import ./beam_log { BeamLog }
 import ./chart { Chart, Handles, Source }
-import ./drawing { deepest, reach }
+import ./drawing { deepest, percent_across, percent_down, reach }
 import ./fan
 import ./follow { Follower, Highlight }
 import ./ray { Point }
@@ -16,11 +17,29 @@ var assumed = waters.outdated
 var dragged = Source.real
 var followed: Beam = beam_count - 1
 
+// A click's place is rounded to whole pixels, which is too rough for dots that are 3 pixels wide.
+// So the dot is found as the pointer goes down, and followed if that becomes a click.
+var pressed_dot: Beam? = none
+
 live sea = Sea { water: @water }
 live readings = sonar.ping(@sea, 0)
 live pass = Swath(@readings, @assumed)
 live real_tracks = fan.tracks(@readings, @water)
 live assumed_tracks = fan.tracks(@readings, @assumed)
+
+// The browser knows how large it drew the dots, but where they overlap it names the topmost.
+fn dot_under(event: PointerEvent) -> Beam? {
+  target = try browser.event_of(event.handle)?.target?.as<Element>()
+  if not target.matches(".sounding") { return none }
+  @pass.soundings().min_by(found => pixels_between(event, found.point))?.beam
+}
+
+// The picture is stretched, so what's nearest in meters may not be nearest on the screen.
+fn pixels_between(event: PointerEvent, point: Point) -> F64 {
+  across = event.width * percent_across(point.x, reach) / 100.0 - event.x
+  down = event.height * percent_down(point.depth) / 100.0 - event.y
+  across.hypot(down)
+}
 
 fn follow_click(event: PointerEvent) {
   clicked = Point {
@@ -28,7 +47,8 @@ fn follow_click(event: PointerEvent) {
     depth: F64(deepest) * event.y / event.height,
   }
 
-  @followed = fan.nearest_beam(@real_tracks, clicked) else panic("a fan has beams")
+  @followed =
+    @pressed_dot else fan.nearest_beam(@real_tracks, clicked) else panic("a fan has beams")
 }
 
 pub view Explore(on.finish) {
@@ -73,6 +93,7 @@ view Picture() {
     label="A ship's beams, and the soundings made from their echoes"
     half_width={reach}
     class="pickable"
+    on.pointerdown={@pressed_dot = dot_under(event)}
     on.click={follow_click(event)}
   >
     <Water profile={@water} half_width={reach}/>

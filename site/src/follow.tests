@@ -1,4 +1,4 @@
-import test_tabs { BrowserTab, css, open_tab }
+import test_tabs { BrowserTab, css, open_blank_tab, open_tab, wait }
 import ./fan
 import ./reading { set_profile, soundings, tip }
 import ./waters { Season }
@@ -114,4 +114,21 @@ test "any click on a dot follows the nearest dot, and one just off the dots the 
         == fan.nearest_beam(tracks, Point { x: off.x / across - 390.0, depth: off.y / down })
     }
   }
+}
+
+test "a tap on a dot follows its beam, and a scroll from one doesn't" {
+  tab = open_blank_tab()
+  tab.add_touch_screen()
+  tab.resize(390, 700, pixel_ratio: 3.0)
+  tab.visit("/")
+  picture = css(".pickable > svg:first-child")
+  tab.finger_down(picture, 222.6, 92.2)
+  tab.finger_move(picture, 222.6, 20.0)
+  tab.finger_up()
+  expect tab.value("Follow one beam") == "61"
+
+  wait(2s)
+  tab.finger_down(picture, 222.6, 92.2)
+  tab.finger_up()
+  expect tab.value("Follow one beam") == "56"
 }
