@@ -48,7 +48,12 @@ It's written in Stet, whose pages are experimental. It has only been tried in Ch
 - Proved: a job gives out its sea just when it has ended in one of those ways. Until then, its survey depends on the sea only through the beams' launches and echoes (job.stet).
 - Checked by the compiler: the page asks a site for its sea only through the two functions that this proof is about, and only the view with the buttons to sign off and give up can end a job (package.stet, app.stet). test/spies.sh tries other ways. Nothing would stop a new function in sites.stet, where the seas are written, from giving one away, so read changes to it with care.
 - Only tested, at all three sites: what the page draws and says, including that a site's moral waits for a sign-off (hidden.tests).
-- Starting a site over hides its sea again, and lets you sign off although you've seen it. The seas are also in the page's script, so this is a lesson and not an exam.
+- Starting a site over hides its sea again, for practice. The seas are also in the page's script, so this is a lesson and not an exam.
+
+**A site has a tick exactly when you signed it off before you first saw its sea.**
+- Proved, of every way to change a job: it remembers just whether its sea has been shown, gains a tick just when it's signed off before that, and never loses one (job.stet).
+- Checked by the compiler: the page makes a job only as it loads, so it can't forget by making a new one (app.stet). test/spies.sh tries that.
+- Only tested: that each site keeps its own job, and that the page draws the ticks and says when it's practice.
 
 **Following the hint 1 m/s at a time always narrows the widest gap.** It says "faster" or "slower" when a shift of 1 m/s that way is allowed and narrows the widest gap. It adds that the passes smile or frown, unless their edges lean against that advice, which is rare. If neither shift would do, it says to change the profile's shape or go back to the old profile. It doesn't say which handle to move. "Use the old profile" restores the site's stale profile and changes nothing else. It's disabled when that profile is in use, or the survey is signed off.
 - Proved: the shift that the hint picks is allowed and narrows the widest gap, and it picks none only if there's no such shift. So while the passes stay the same distance apart, following it never comes back to a profile (job.stet).

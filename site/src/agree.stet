@@ -71,7 +71,7 @@ view SitePicker() {
     for number, listed in @jobs key number {
       <button aria-pressed={number == @chosen} on.click={@chosen = number}>
         {listed.site.name}
-        if listed.stage == :signed_off { <span class="success">"✓"</span> }
+        if listed.has_tick { <span class="success">"✓"</span> }
       </button>
     }
   </div>
@@ -163,7 +163,7 @@ fn give_up() {
 }
 
 fn start_over() {
-  @jobs[@chosen] = Job(@current.site)
+  @jobs[@chosen].start_over()
   Window.focus("lesson-title")
 }
 
@@ -172,9 +172,19 @@ fn next_site() {
   Window.focus("lesson-title")
 }
 
+view PracticeNote() {
+  if @current.is_practice {
+    <p class="practice">
+      "This is practice, because you've seen this sea. "
+      if @current.has_tick { "The tick that you earned stays." } else { "It earns no tick." }
+    </p>
+  }
+}
+
 view Decision() {
   live verdict = @survey.overlap.verdict()
 
+  <PracticeNote/>
   <div class="row">
     <button class="primary" disabled={@verdict != :agree} on.click={sign_off()}>
       "Sign off the survey"
@@ -197,6 +207,7 @@ view Debrief(sea: Sea) {
       " of the real seabed. "
       if @is_locked { {@current.site.moral} } else { "Try dragging onto the real profile." }
     </p>
+    <PracticeNote/>
     if @is_locked and @current.assumed != sea.water {
       <p class="muted">
         "Your profile isn't the real one. Many others would have agreed too, and agreement can't "

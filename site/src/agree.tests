@@ -1,4 +1,4 @@
-import test_tabs { BrowserTab, css }
+import test_tabs { BrowserTab, css, role }
 import ./profile { Profile }
 import ./ray { Point }
 import ./reading { assumed_speeds, corners, open_lesson, set_profile, soundings, tip }
@@ -100,7 +100,7 @@ test "a signed survey is locked until it's started over" {
   tab.click("Start this site over")
   expect tab.value("Assumed speed at 0 m") == "1524"
     and tab.value("Distance between passes") == "600"
-  expect tab.count(css(".seabed, .sites .success")) == 0
+  expect tab.count(css(".seabed")) == 0 and ticks(tab) == [true, false, false]
 }
 
 test "each site keeps its own work" {
@@ -352,4 +352,73 @@ test "going back to the old profile changes nothing else, even after giving up" 
   expect tab.screen() == before
   tab.click("Cable route")
   expect assumed_speeds(tab)[0] == 1519
+}
+
+fn bring_cable_passes_together(tab: BrowserTab) {
+  tab.type("Distance between passes", "240")
+  for _ in 0..3 { tab.click("−5") }
+}
+
+test "a sign-off after giving up is practice, and earns no tick" {
+  note = "This is practice, because you've seen this sea. It earns no tick."
+  tab = open_lesson("Match two passes")
+  tab.click("Give up and look")
+  tab.click("Start this site over")
+  bring_cable_passes_together(tab)
+  expect tab.texts(css(".practice")) == [note]
+  tab.click("Sign off the survey")
+  expect tab.texts(css(".debrief b, .debrief .practice")) == ["Signed off.", note]
+  expect ticks(tab) == [false, false, false]
+
+  tab.click("Next site")
+  tab.type("Distance between passes", "240")
+  set_profile(tab, "Assumed", [1532, 1528, 1512, 1496, 1488, 1486])
+  tab.click("Sign off the survey")
+  expect ticks(tab) == [false, true, false] and tab.count(css(".practice")) == 0
+}
+
+test "a tick stays through starting over and giving up, until a reload" {
+  tab = open_lesson("Match two passes")
+  bring_cable_passes_together(tab)
+  tab.click("Sign off the survey")
+  expect ticks(tab) == [true, false, false] and tab.count(css(".practice")) == 0
+
+  tab.click("Start this site over")
+  expect ticks(tab) == [true, false, false] and tab.count(css(".seabed")) == 0
+  expect tab.texts(css(".practice"))
+    == ["This is practice, because you've seen this sea. The tick that you earned stays."]
+  tab.click("Give up and look")
+  expect ticks(tab) == [true, false, false]
+
+  tab.reload()
+  tab.click(role(:tab, "Match two passes"))
+  expect ticks(tab) == [false, false, false] and tab.count(css(".practice")) == 0
+}
+
+// The model goes by what the trainee saw on the page, and knows nothing of how a job keeps count.
+test "a site has a tick just when it was signed off before its sea was first seen" {
+  set_time_limit(120s)
+  endings = ["Sign off the survey", "Give up and look"]
+  plan = [each(0..2), each(0..2), each(0..2), each(0..2)]
+  tab = open_lesson("Match two passes")
+  var seen = [false; 3], earned = [false; 3]
+  for turn, number in [2, 0, 2, 2] {
+    site = sites.all[number]
+    tab.click(css(".sites button", showing: site.name))
+    if tab.is_visible("Start this site over") { tab.click("Start this site over") }
+    tab.type("Distance between passes", "240")
+    set_profile(tab, "Assumed", site.real_sea().water.speeds)
+    expect tab.is_visible(css(".practice")) == seen[number]
+
+    ending = endings[plan[turn]]
+    tab.click(ending)
+    expect tab.is_visible(css(".practice")) == seen[number]
+    if ending == "Sign off the survey" and not seen[number] { earned[number] = true }
+    if tab.count(css(".seabed")) > 0 { seen[number] = true }
+
+    // Looking at another lesson forgets nothing.
+    tab.click(role(:tab, "Bend the beams"))
+    tab.click(role(:tab, "Match two passes"))
+    expect ticks(tab) == earned
+  }
 }

@@ -14,6 +14,9 @@ claim never uses job.Job.sign_off except [agree.sign_off]
 claim never uses agree.give_up except [agree.Decision]
 claim never uses agree.sign_off except [agree.Decision]
 
+// A new job forgets that its sea was seen, so the page makes each one only as it loads.
+claim never uses job.Job.new except [agree.jobs]
+
 // A site's sea is read only by the two functions whose claims say what they give out.
 claim never uses sites.Site.real_sea except [job.Job.survey, job.Job.revealed_sea]
 

@@ -57,13 +57,27 @@ pub type Job {
   pub readonly assumed: Profile,
   pub readonly spacing: Spacing = farthest,
   pub readonly stage: Stage = :working,
+  // Whether the sea had been seen before the site was last started over.
+  pub readonly is_practice: Bool = false,
+  pub readonly has_tick: Bool = false,
 }
   claim if @stage == :signed_off {
     run_survey(@site.real_sea(), @spacing, @assumed).overlap.verdict() == :agree
   }
+  // The job remembers that its sea has been shown, and never thinks so when it hasn't.
+  claim every method {
+    has_seen_sea(self) == (has_seen_sea(old self) or @stage != :working)
+  }
+  // A tick comes only from a sign-off before the sea was first shown, and then it stays.
+  claim every method {
+    @has_tick == (old @has_tick or (@stage == :signed_off and not has_seen_sea(old self)))
+  }
+
+spec fn has_seen_sea(job: Job) -> Bool { job.is_practice or job.stage != :working }
 
 pub fn Job.new(site: Site) -> Job {
   claim identical(result.site, site) and result.assumed == site.stale and result.stage == :working
+  claim not result.is_practice and not result.has_tick
 
   Job { site, assumed: site.stale }
 }
@@ -171,15 +185,31 @@ pub fn Job.sign_off(edit self) {
   }
 
   claim identical(@site, old @site) and @assumed == old @assumed and @spacing == old @spacing
+  claim @is_practice == old @is_practice
 
-  if @stage == :working and @survey().overlap.verdict() == :agree { @stage = :signed_off }
+  if @stage == :working and @survey().overlap.verdict() == :agree {
+    @stage = :signed_off
+    if not @is_practice { @has_tick = true }
+  }
 }
 
 pub fn Job.give_up(edit self) {
   claim @stage == if old @stage == :signed_off { :signed_off } else { :given_up }
   claim identical(@site, old @site) and @assumed == old @assumed and @spacing == old @spacing
+  claim @is_practice == old @is_practice
 
   if @stage == :working { @stage = :given_up }
+}
+
+// This is as good as a new job, except that it remembers the tick and that the sea was seen.
+pub fn Job.start_over(edit self) {
+  claim identical(@site, old @site)
+  claim @assumed == @site.stale and @spacing == farthest and @stage == :working
+
+  if @stage != :working { @is_practice = true }
+  @stage = :working
+  @assumed = @site.stale
+  @spacing = farthest
 }
 
 // How far the worst sounding is above or below the real seabed. This has no part in the verdict.

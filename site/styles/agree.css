@@ -44,5 +44,6 @@
 .verdict-apart, .verdict-too_narrow { --ink: var(--warning) }
 .verdict-disagree { --ink: var(--destructive) }
 .verdict-agree { --ink: var(--success) }
+.practice { color: var(--warning) }
 .debrief { display: grid; gap: 0.5rem }
 .debrief .number { white-space: nowrap }
