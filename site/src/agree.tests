@@ -6,6 +6,7 @@ import ./reading { assumed_speeds, corners, open_lesson, set_profile, soundings,
 with test_tabs
 
 const real_cable_water = [1508, 1502, 1488, 1480, 1477, 1476]
+const overlap_note = "Agreement vouches only for the overlap."
 const edge_note = "A handle is at or near the chart's edge."
 
 fn open_overlapped() -> BrowserTab {
@@ -161,7 +162,7 @@ test "a narrow overlap and an agreeing one are given with their own figures" {
   tab.type("Distance between passes", "240")
   set_profile(tab, "Assumed", [1509, 1503, 1489, 1480, 1477, 1476])
   expect tab.texts(css(".spacing b, .verdict p"))
-    == ["240 m", "They share 300 m of seabed, and are never more than 0.29 m apart."]
+    == ["240 m", "They share 300 m of seabed, and are never more than 0.29 m apart.", overlap_note]
 }
 
 test "the keys say which pass is which, and which way a gap points" {
@@ -299,10 +300,11 @@ test "from each stale profile, the hint leads to agreement 1 m/s at a time" {
   tab = open_site(site, 160)
   for _ in 0..presses {
     expect verdict(tab).starts_with("They disagree") and hint(tab).ends_with(word)
+    expect not tab.is_visible(overlap_note)
     tab.click(button)
   }
 
-  expect verdict(tab) == "The passes agree"
+  expect verdict(tab) == "The passes agree" and tab.is_visible(overlap_note)
 }
 
 test "the hint speaks of the shape once the shift that would help isn't allowed" {

@@ -30,6 +30,7 @@ pub view Verdict(overlap: Overlap) {
       :agree => {
         <h3>"The passes agree"</h3>
         <p>"They share {@width} m of seabed, and are never more than {@widest} apart."</p>
+        <p>"Agreement vouches only for the overlap."</p>
       }
     }
   </div>
