@@ -112,6 +112,9 @@ view Picture() {
         <span class="key real">"Real beam"</span>
         <span class="key assumed">"Assumed beam"</span>
         <span class="key dots assumed">"Soundings"</span>
+        if @real_tracks.any(track => not track.is_heard) {
+          <span class="key lost-key">"Lost beam"</span>
+        }
       </Legend>
     }
   </Scene>

@@ -110,3 +110,28 @@ test "the sea is colored by its real water, at each depth" {
   expect tab.attribute(css(".water rect[y='16']"), "fill") == "rgb(186 74 56)"
   expect tab.attribute(css(".water rect[y='40']"), "fill") == "rgb(7 32 68)"
 }
+
+test "the legend has \"Lost beam\" just when a beam is drawn in pink dashes" {
+  tab = open_tab("/")
+  tab.click("Meltwater")
+  expect tab.count(css(".beam.lost")) == 14 and tab.has_text(css(".legend"), "Lost beam")
+  tab.click("Spring")
+  expect tab.count(css(".beam.lost")) == 0 and not tab.has_text(css(".legend"), "Lost beam")
+
+  // Beams whose echoes can't be placed are listed as lost, but they're drawn like any other.
+  set_profile(tab, "Real", [1450; 6])
+  tab.click("Assumed")
+  set_profile(tab, "Assumed", [1550; 6])
+  expect tab.texts(css(".some-lost")) == ["8 lost"]
+  expect tab.count(css(".beam.lost")) == 0 and not tab.has_text(css(".legend"), "Lost beam")
+}
+
+test "the longer legend keeps clear of the depth marks" {
+  tab = open_tab("/")
+  tab.click("Meltwater")
+  tab.resize(each(320, 360, 390, 430, 660, 720, 1000, 1280), 800)
+  marks = tab.bounding_boxes(css(".depth-mark"))
+  for key in tab.bounding_boxes(css(".legend .key")) {
+    expect not marks.any(mark => mark.overlaps(key))
+  }
+}

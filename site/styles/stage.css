@@ -173,7 +173,12 @@
   pointer-events: none;
 }
 
+/* With this key the legend can take two lines, and would run into the deepest depth mark. */
+.legend:has(.lost-key) { padding-inline: 2.9rem }
+
 .seabed-key { --ink: var(--sand) }
+.lost-key { --ink: var(--lost) }
+.key.lost-key::before { border-top-style: dashed }
 .key.dots::before { margin-bottom: 0.1rem; border-top: 4px dotted }
 
 .pickable { cursor: pointer }
