@@ -220,6 +220,8 @@ pub proof fn a_sliver_never_agrees(left: Swath, right: Swath, from: Int) {
 
   spec gaps = Overlap(left, right).gaps
   spec stations = gaps.map(gap => gap.x.to_int_clamped(-700, 700))
+
+  // Each gap is at a whole multiple of 5 m, so the rest can be argued in integers.
   prove every i in 0..gaps.size {
     identical(gaps[i].x, F64(stations[i])) and stations[i] % 5 == 0
   }
