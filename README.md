@@ -51,8 +51,8 @@ It's written in Stet, whose pages are experimental. It has only been tried in Ch
 - Starting a site over hides its sea again, for practice. The seas are also in the page's script, so this is a lesson and not an exam.
 
 **A site has a tick exactly when you signed it off before you first saw its sea.**
-- Proved, of every way to change a job: it remembers just whether its sea has been shown, gains a tick just when it's signed off before that, and never loses one (job.stet).
-- Checked by the compiler: the page makes a job only as it loads, so it can't forget by making a new one (app.stet). test/spies.sh tries that.
+- Proved, of each of a job's methods, including any that's added: the job remembers just whether its sea has been shown, gains a tick just when it's signed off before that, and never loses one (job.stet).
+- Checked by the compiler: the page calls `Job.new` only as it loads, so it can't forget that way (app.stet). test/spies.sh tries that. Nothing would stop a new function in job.stet from building a job by hand.
 - Only tested: that each site keeps its own job, and that the page draws the ticks and says when it's practice.
 
 **Following the hint 1 m/s at a time always narrows the widest gap.** It says "faster" or "slower" when a shift of 1 m/s that way is allowed and narrows the widest gap. It adds that the passes smile or frown, unless their edges lean against that advice, which is rare. If neither shift would do, it says to change the profile's shape or go back to the old profile. It doesn't say which handle to move. "Use the old profile" restores the site's stale profile and changes nothing else. It's disabled when that profile is in use, or the survey is signed off.
