@@ -1,10 +1,11 @@
 # The Seabed That Smiles
 
-A web page for survey trainees. It shows how an outdated sound speed profile curls a flat seabed into a smile or a frown, and how to catch that. It has three lessons:
+A web page for survey trainees. It shows how an outdated sound speed profile curls a flat seabed into a smile or a frown, and how to catch that. It has four lessons:
 
 1. **Bend the beams.** Drag the real or the assumed profile, and watch 61 beams bend and their soundings move. Click a beam or its sounding to follow it, or open the log of them all.
 2. **Predict the curl.** Say how the edges will curl before the soundings are shown. Six waters have stories, and later rounds are made up.
 3. **Match two passes.** The seabed and the real water are hidden. Bring two passes together, adjust the assumed profile until they agree, and sign off to see how near you were.
+4. **Spot the fault.** You're handed the soundings of three passes. Say whether the profile, the tide or the sonar's tilt is wrong, or nothing is.
 
 The handles also work by touch and by the arrow keys, and a finger that scrolls past a slider leaves it as it was.
 
@@ -23,7 +24,17 @@ It's written in Stet, whose pages are experimental. It has only been tried in Ch
 - **A press anywhere on a handle's row moves it there.**
 - **A reload starts everything over,** including the ticks. Nothing is saved.
 - **A click on a yellow dot follows that dot's own beam,** at whatever size it's drawn. Where dots overlap, the nearest on the screen wins. Any other click follows the nearest real beam, even one on the pale ring around the followed dot. This is only tested, at four widths of screen.
-- **Lesson 1's legend has "Lost beam"** whenever a beam is drawn in pink dashes, which is when it has no echo.
+- **The legends of lessons 1 and 2 have "Lost beam"** whenever a beam is drawn in pink dashes, which is when it has no echo.
+
+### Spot the fault
+
+- **A survey is three passes,** at −240, 0 and 240 m, with the middle one run the other way. Each is compared with its neighbor by lesson 3's rules. It has one fault at most: a profile that's too fast or too slow, a wrong tide under the middle pass, or a tilted sonar.
+- **Every survey is fair.** Each overlap is at least 200 m wide, and a fault's tell shows by at least 1 m at the first and last stations of both. With nothing wrong, both agree.
+- **Before you answer,** you see the ships, their headings, their soundings and their tallies, zoomed so that a 1 m step is plain. The five tells can always be read. "Show the gaps" marks that survey's answer "with help".
+- **Your first answer is final,** and only then can you go on. It brings out the fault, its size, its tell, the real seabed and the gaps. "Correct the fault" places the same echoes without it.
+- **A round has eight surveys,** with every answer at least once, and a real valley or ridge of 5 m or more under one that has nothing wrong. No seabed is one of lesson 3's. Round 1 begins with five set surveys, and all others are made up.
+- **Rounds are numbered 1 to 9999,** and a number always gives the same round. Anything else is refused. Until a reload, every round stays as you left it.
+- **The summary** follows the eighth answer. It gives the score and how many right answers had help, and leads to any of the surveys or to the next round. After 9999 comes 1.
 
 ## The rules that it keeps
 
