@@ -7,7 +7,7 @@ import ./fan
 import ./follow { Follower, Highlight }
 import ./ray { Point }
 import ./result { Shape, Tally }
-import ./scene { Fan, Ground, Legend, Scene, Ship, Soundings, Water }
+import ./scene { Fan, Ground, Legend, LostKey, Scene, Ship, Soundings, Water }
 import ./sonar { Beam, Sea, beam_count }
 import ./swath { Swath }
 import ./waters { Season }
@@ -112,9 +112,7 @@ view Picture() {
         <span class="key real">"Real beam"</span>
         <span class="key assumed">"Assumed beam"</span>
         <span class="key dots assumed">"Soundings"</span>
-        if @real_tracks.any(track => not track.is_heard) {
-          <span class="key lost-key">"Lost beam"</span>
-        }
+        <LostKey tracks={@real_tracks}/>
       </Legend>
     }
   </Scene>

@@ -7,7 +7,7 @@ import ./fan
 import ./questions
 import ./quiz { Guess, Quiz }
 import ./result { Face, Shape, Tally }
-import ./scene { Fan, Ground, Legend, Scene, Ship, Soundings, Water }
+import ./scene { Fan, Ground, Legend, LostKey, Scene, Ship, Soundings, Water }
 import ./sonar { Sea, beam_count }
 import ./swath { Swath }
 
@@ -50,10 +50,11 @@ view Progress() {
 
 view Picture() {
   live is_answered = @round.guess() is not none
+  live tracks = fan.tracks(@readings, @question.water)
 
   <Scene label="A ship's beams over a flat seabed" half_width={reach}>
     <Water profile={@question.water} half_width={reach}/>
-    <Fan tracks={fan.tracks(@readings, @question.water)}/>
+    <Fan tracks={@tracks}/>
     <Ground seabed={@sea.seabed} half_width={reach}/>
     if @is_answered { <Soundings pass={@pass} class="arriving"/> }
     view labels() {
@@ -62,6 +63,7 @@ view Picture() {
       <Legend>
         <span class="key seabed-key">"Real seabed"</span>
         if @is_answered { <span class="key dots assumed">"Soundings"</span> }
+        <LostKey tracks={@tracks}/>
       </Legend>
     }
   </Scene>

@@ -130,3 +130,18 @@ test "the shading that the hint points to gives every answer, and the average th
     }
   }
 }
+
+test "the legend has \"Lost beam\" just when a beam is drawn in pink dashes" {
+  tab = open_lesson("Predict the curl")
+  var explained = List<Text>()
+  for _ in 0..6 {
+    has_key = tab.has_text(css(".legend"), "Lost beam")
+    if has_key { explained.append(tab.texts(css("#lesson-title"))) }
+    expect has_key == (tab.count(css(".beam.lost")) > 0)
+    tab.click("Flat")
+    expect tab.has_text(css(".legend"), "Lost beam") == has_key
+    tab.click(css("#go-on"))
+  }
+
+  expect explained.has("Off the river mouth") and not explained.has("The morning after a gale")
+}

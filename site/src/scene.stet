@@ -116,3 +116,8 @@ pub view Soundings(pass: Swath, ...g) {
 pub view Legend(children: view()) {
   <div class="legend">children()</div>
 }
+
+// This explains a fan's pink dashes, if it has any.
+pub view LostKey(tracks: List<Track>) {
+  if tracks.any(track => not track.is_heard) { <span class="key lost-key">"Lost beam"</span> }
+}
