@@ -6,7 +6,7 @@ limits site
   // The code that makes soundings and judges them can't look up the seabed's depth.
   only site/src/sonar, site/src/scene, site/src/job may use site/src/seabed.stet
   // Nor can it sound a sea for itself.
-  only site/src/explore, site/src/predict, site/src/quiz, site/src/job may use site/src/sonar.stet except site/src/sonar.angle, site/src/sonar.Echo.round_trip_ms
+  only site/src/explore, site/src/predict, site/src/quiz, site/src/job, site/src/fault may use site/src/sonar.stet except site/src/sonar.angle, site/src/sonar.Echo.round_trip_ms
   // A site's hidden sea goes only to its job, and a job only to lesson 3, which only the page draws.
   only site/src/job may use site/src/sites.stet
   only site/src/agree may use site/src/job.stet

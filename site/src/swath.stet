@@ -57,6 +57,29 @@ pub fn Swath.new(readings: [Reading], assumed: Profile) -> Swath {
   Swath { outcomes: readings.map(reading => place(reading, assumed)) }
 }
 
+// The same pass with each of its soundings put somewhere else.
+pub fn Swath.moved(self, move: fn(Point) -> Point) -> Swath {
+  claim every beam: Beam {
+    match @outcomes[beam] {
+      :sounding(_) => result.outcomes[beam] is :sounding(_)
+      :lost(loss) => result.outcomes[beam] == :lost(loss)
+    }
+  }
+
+  Swath {
+    outcomes: @outcomes.map(outcome => match outcome {
+      :sounding(point) => sounding_at(move(point))
+      :lost(_) => outcome
+    }),
+  }
+}
+
+fn sounding_at(point: Point) -> Outcome {
+  require point.x.abs() <= 700.0 and point.depth.abs() <= 1001.0
+
+  :sounding(point)
+}
+
 pub fn Swath.soundings(self) -> List<Sounding> {
   claim every found in result { identical(@outcomes[found.beam], :sounding(found.point)) }
   claim every beam: Beam {
