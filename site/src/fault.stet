@@ -3,6 +3,7 @@ import ./ray { Point }
 import ./sonar { Sea }
 import ./survey { Line, Survey }
 import ./swath { Swath }
+import ./tell { Answer }
 
 // A positive size means that the assumed profile is too fast at every depth, that the middle pass
 // is too deep, or that the outer passes' right edges rise.
@@ -10,6 +11,15 @@ pub type Fault = profile(excess_speed: Int) | tide(meters: F64) | tilt(degrees: 
 
 // All that's hidden about a survey.
 pub data Truth { sea: Sea, fault: Fault? }
+
+pub fn Truth.answer(self) -> Answer {
+  match @fault {
+    none => :nothing
+    some(:profile(excess)) => if excess > 0 { :too_fast } else { :too_slow }
+    some(:tide(_)) => :tide
+    some(:tilt(_)) => :tilt
+  }
+}
 
 pub fn Truth.survey(self) -> Survey {
   Survey { left: @run_pass(:left), middle: @run_pass(:middle), right: @run_pass(:right) }
