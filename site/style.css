@@ -3,6 +3,7 @@
 @import "./styles/lesson.css";
 @import "./styles/predict.css";
 @import "./styles/agree.css";
+@import "./styles/spot.css";
 @import "./styles/narrow.css";
 
 @palette { color: #2b8fc4; gray: cool }

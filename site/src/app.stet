@@ -6,6 +6,7 @@ import ./job
 import ./predict { Predict }
 import ./primer { Primer }
 import ./sites
+import ./spot { Spot }
 
 // Only the view with lesson 3's two buttons ends a job, so no other can show the sea by ending a
 // job or a copy of one.
@@ -26,6 +27,7 @@ table Lesson | label: Str {
   explore    | "Bend the beams"
   predict    | "Predict the curl"
   agree      | "Match two passes"
+  spot       | "Spot the fault"
 }
 
 var lesson = Lesson.explore
@@ -60,6 +62,7 @@ view Page() {
         :explore => <Explore on.finish={go_to(:predict)}/>
         :predict => <Predict on.finish={go_to(:agree)}/>
         :agree => <Agree/>
+        :spot => <Spot/>
       }
     </tabs.Panel>
     <Primer/>

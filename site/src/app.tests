@@ -69,7 +69,9 @@ test "every lesson fits a phone, with the sea and the chart on one screen" {
 
 test "no run of random steps breaks a lesson" {
   set_time_limit(120s)
-  tab = open_lesson(each("Bend the beams", "Predict the curl", "Match two passes"))
+  tab = open_lesson(
+    each("Bend the beams", "Predict the curl", "Match two passes", "Spot the fault")
+  )
   tab.run_random_steps(40)
 }
 

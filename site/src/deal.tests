@@ -1,5 +1,6 @@
 import ./sites
 import ./survey { Line }
+import ./zoom
 
 fn truths(number: RoundNumber) -> List<Truth> {
   var dealt = round(number)
@@ -23,11 +24,17 @@ fn is_sound(truth: Truth) -> Bool {
     and sites.all.all(site => site.real_sea().seabed != bed)
 }
 
+// The picture is never less than 22rem high, so 1 m is then at least 10 pixels.
+fn is_plain(truth: Truth) -> Bool {
+  depths = zoom.around([truth.survey(), truth.corrected()])
+  depths.bottom - depths.top <= 35
+}
+
 // slow/every_round.sh asks this of all 9999.
 fn is_good_round(number: RoundNumber) -> Bool {
   dealt = truths(number)
   dealt.size == 8
-    and dealt.all(is_sound)
+    and dealt.all(truth => is_sound(truth) and is_plain(truth))
     and Answer.all.all(answer => dealt.any(truth => truth.answer() == answer))
     and dealt.any(truth => truth.fault is none and relief(truth.sea.seabed) >= 5.0)
 }

@@ -9,7 +9,25 @@ pub const deepest = 160
 // One pass fits within this many meters of its ship, since sound can't get further in time.
 pub const reach = 390
 
-pub fn percent_down(depth: F64) -> F64 { depth * 100.0 / F64(deepest) }
+// The depths that a picture spans, and how far apart its marks are.
+pub data Depths { top: Int, bottom: Int, mark_spacing: Int }
+
+pub const whole_sea = Depths { top: 0, bottom: deepest, mark_spacing: 20 }
+
+pub fn Depths.percent_down(self, depth: F64) -> F64 {
+  (depth - F64(@top)) * 100.0 / F64(@bottom - @top)
+}
+
+pub fn Depths.marks(self) -> List<Int> {
+  var marks = List<Int>()
+  for depth in @top + 1..@bottom {
+    if depth % @mark_spacing == 0 { marks.push(depth) }
+  }
+
+  marks
+}
+
+pub fn percent_down(depth: F64) -> F64 { whole_sea.percent_down(depth) }
 
 pub fn percent_across(x: F64, half_width: Int) -> F64 { 50.0 + 50.0 * x / F64(half_width) }
 

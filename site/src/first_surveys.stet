@@ -18,6 +18,9 @@ pub fn all() -> List<Truth> {
     Truth { sea: Sea { water: warm_above, seabed: valley(12.0, 220.0) }, fault: none },
     Truth { sea: Sea { water: even_water }, fault: some(:tilt(0.8)) },
     Truth { sea: Sea { water: warm_above }, fault: some(:tide(2.5)) },
-    Truth { sea: Sea { water: warm_below, seabed: valley(18.0, 200.0) }, fault: some(:profile(-10)) },
+    Truth {
+      sea: Sea { water: warm_below, seabed: valley(18.0, 200.0) },
+      fault: some(:profile(-10)),
+    },
   ]
 }

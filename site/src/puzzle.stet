@@ -7,6 +7,11 @@ pub data Reply { given: Answer, right: Answer, had_help: Bool }
 
 pub fn Reply.is_right(self) -> Bool { @given == @right }
 
+pub fn Reply.mark(self) -> Text {
+  outcome = if @is_right() { "Right" } else { "Wrong" }
+  if @had_help { "{outcome}, with help" } else { outcome }
+}
+
 pub type Puzzle {
   truth: Truth,
   pub readonly reply: Reply? = none,

@@ -1,5 +1,5 @@
 // The cross-section of the sea, and the things that can be drawn in it.
-import ./drawing { deepest, percent_across, percent_down }
+import ./drawing { Depths, deepest, percent_across, whole_sea }
 import ./fan { Track }
 import ./profile { Profile }
 import ./ray { Point }
@@ -12,20 +12,27 @@ const wavefront_count = 20
 const wavefront_gap = 10_000
 
 // `children` are SVG shapes, in meters. `labels` are HTML, so that they aren't stretched.
-pub view Scene(label: Str, half_width: Int, children: view(), labels: view(), ...div) {
+pub view Scene(
+  label: Str,
+  half_width: Int,
+  children: view(),
+  labels: view(),
+  depths: Depths = whole_sea,
+  ...div,
+) {
   <div class="scene">
     <div class="sky"></div>
     <div class="plot" role="presentation" ...>
       <svg
-        viewBox="{-half_width} 0 {2 * half_width} {deepest}"
+        viewBox="{-half_width} {depths.top} {2 * half_width} {depths.bottom - depths.top}"
         preserveAspectRatio="none"
         role="img"
         aria-label={label}
       >
         children()
       </svg>
-      for depth in 20..deepest by 20 {
-        <span class="depth-mark" style.top="{percent_down(F64(depth))}%">"{depth} m"</span>
+      for depth in depths.marks() {
+        <span class="depth-mark" style.top="{depths.percent_down(F64(depth))}%">"{depth} m"</span>
       }
       labels()
     </div>

@@ -2,6 +2,7 @@
 @media (max-width: 62rem) {
   main .lesson { grid-template: "brief" "stage" "controls" "below" / minmax(0, 1fr) }
   main .stage { --plot-height: clamp(16rem, 38vh, 24rem) }
+  main .three-passes { --plot-height: 22rem }
 }
 
 /* On a phone, the sea goes above the chart. Both are short, so a drag and its effect show together. */
@@ -9,7 +10,7 @@
   :root main { padding-inline: 0.75rem }
   main h1 { font-size: 1.6rem }
   main [role="tablist"] { gap: 0.25rem; justify-content: space-between; width: 100% }
-  main [role="tab"] { font-size: 0.8rem }
+  main [role="tab"] { flex: 1; height: auto; padding-block: 0.4rem; font-size: 0.8rem; line-height: 1.2; white-space: normal }
   main .step { display: none }
 
   main .stage { grid-template-columns: minmax(0, 1fr) }
@@ -23,5 +24,7 @@
   main .depth-mark, main .axis { font-size: 0.65rem }
   main .gap-chart { order: -1; min-height: 5rem }
   main .shifter { min-height: 5rem }
+  main .three-passes .scene { grid-template-rows: 4.6rem 22rem 1.6rem }
+  main .heading { --mast: 3.4rem; font-size: 0.65rem }
   main .follower, main .primer { grid-template-columns: minmax(0, 1fr) }
 }

@@ -1,0 +1,62 @@
+// The picture of three passes, zoomed in on their soundings. It has no beams and no colors in its
+// water, since those would show a profile.
+import icons { Icon }
+import ./drawing { Depths, percent_across, reach }
+import ./ray { Point }
+import ./scene { Ground, Legend, Scene, Ship, Soundings }
+import ./seabed { Seabed }
+import ./survey { Line, Survey }
+
+const half_width = Int(Line.right.ship_x) + reach
+
+pub view CloseUp(passes: Survey, depths: Depths, real_seabed: Seabed?) {
+  <Scene
+    label="The soundings of three passes, side by side"
+    half_width={half_width}
+    depths={depths}
+  >
+    if real_seabed is some(bed) { <Ground seabed={bed} half_width={half_width}/> }
+    <path class="rule" d={drawing.lines(depths.marks().map(level))}/>
+    // The middle pass's dots are larger and go underneath, so passes that agree both show.
+    for line in [Line.middle, Line.left, Line.right] {
+      <Soundings class="{line.name}-pass" pass={passes.pass(line)}/>
+    }
+    view labels() {
+      for line in Line.all {
+        <Ship
+          class="{line.name}-pass"
+          class.reversed={line.is_reversed}
+          x={line.ship_x}
+          half_width={half_width}
+        />
+        <Heading line={line}/>
+      }
+      <span class="left-out">"The top {depths.top} m of water is left out"</span>
+    }
+  </Scene>
+}
+
+fn level(depth: Int) -> List<Point> {
+  [-half_width, half_width].map(x => Point { x: F64(x), depth: F64(depth) })
+}
+
+view Heading(line: Line) {
+  <span class="heading" style.left="{percent_across(F64(line.ship_x), half_width)}%">
+    if line.is_reversed {
+      <Icon name={icons.arrow_up}/>
+      "Away"
+    } else {
+      <Icon name={icons.arrow_down}/>
+      "Toward you"
+    }
+  </span>
+}
+
+pub view Keys(shows_seabed: Bool) {
+  <Legend>
+    for line in Line.all {
+      <span class="key dots {line.name}-pass">{line.label}</span>
+    }
+    if shows_seabed { <span class="key seabed-key">"Real seabed"</span> }
+  </Legend>
+}

@@ -1,0 +1,152 @@
+import test_tabs { BrowserTab, css, role }
+import ./ray { Point }
+import ./reading { corners, open_lesson, soundings }
+
+with test_tabs
+
+// What the trainee says in the owner's cases. The second and fifth are wrong.
+const first_answers = [
+  "Profile too fast", "Profile too fast", "Sonar tilted", "Wrong tide", "Nothing is wrong",
+]
+
+fn open_survey(number: Int) -> BrowserTab {
+  tab = open_lesson("Spot the fault")
+  for given in first_answers[..number - 1] {
+    tab.click(given)
+    tab.click("Next survey")
+  }
+
+  tab
+}
+
+fn drawn(tab: BrowserTab, line: Line) -> List<Point> {
+  soundings(tab, ".soundings.{line.name}-pass")
+}
+
+fn is_level(points: [Point], depth: F64) -> Bool {
+  points.count(point => point.depth == depth) == 61
+}
+
+fn feedback(tab: BrowserTab) -> List<Text> { tab.texts(css("#debrief > *")) }
+
+fn place(tab: BrowserTab) -> Text { tab.texts(css(".progress > span"))[0] }
+
+test "survey 1's smiles are from a profile that's too fast" {
+  tab = open_survey(1)
+  middle = drawn(tab, :middle)
+  expect middle[30] == Point { x: 0.0, depth: 100.53 }
+  expect middle[60] == Point { x: 303.21, depth: 95.57 }
+  expect tab.count(css(".seabed, .seabed-key")) == 0 and not tab.is_visible("Next survey")
+
+  tab.click("Profile too fast")
+  expect feedback(tab) == [
+    "Right",
+    "Profile too fast. The assumed profile was 8 m/s too fast.",
+    "The tell: In both overlaps, each pass's edge rides above its neighbor.",
+  ]
+  expect corners(tab, ".seabed").all(corner => corner.depth == 100.0)
+}
+
+test "survey 2's smile is a real valley, and a wrong answer stands" {
+  tab = open_survey(2)
+  expect [0, 30, 60].map(beam => drawn(tab, :middle)[beam].depth) == [102.52, 112.0, 102.52]
+  tab.click("Profile too fast")
+  expect feedback(tab) == [
+    "Wrong",
+    "You said “Profile too fast”.",
+    "Nothing is wrong. The valley is real, and is 12.0 m deep.",
+    "The tell: Both overlaps agree.",
+  ]
+  expect corners(tab, ".seabed").has(Point { x: 0.0, depth: 112.0 })
+  expect tab.count(css(".answers button")) == 0
+  expect tab.count(css(".progress .right:first-child + .wrong + i:not(.right, .wrong)")) == 1
+}
+
+test "survey 3's sonar is tilted" {
+  tab = open_survey(3)
+  expect drawn(tab, :left)[60].is_within(0.02, Point { x: 61.37, depth: 95.80 })
+  expect drawn(tab, :middle)[60].is_within(0.02, Point { x: 298.57, depth: 104.18 })
+  tab.click(role(:tab, "Bend the beams"))
+  tab.click(role(:tab, "Spot the fault"))
+  tab.click("Sonar tilted")
+  expect feedback(tab)[..2]
+    == ["Right", "Sonar tilted. It leaned by 0.8°, so that the outer passes' right edges rose."]
+}
+
+test "survey 4's tide is wrong" {
+  tab = open_survey(4)
+  expect is_level(drawn(tab, :middle), 102.5)
+  expect is_level(drawn(tab, :left), 100.0) and is_level(drawn(tab, :right), 100.0)
+  tab.click("Wrong tide")
+  expect feedback(tab)[..2]
+    == ["Right", "Wrong tide. The middle pass's soundings were all 2.5 m too deep."]
+}
+
+test "survey 5's profile is too slow, and two of its beams are lost" {
+  tab = open_survey(5)
+  tallies: List<Text> = [
+    "Left pass: 60 soundings, 1 lost",
+    "Beam 61: no echo came back in time",
+    "Middle pass: 61 soundings, 0 lost",
+    "Right pass: 60 soundings, 1 lost",
+    "Beam 1: no echo came back in time",
+  ]
+  expect tab.texts(css(".tally p, .tally li")) == tallies
+  tab.click("Nothing is wrong")
+  expect feedback(tab)[..3] == [
+    "Wrong",
+    "You said “Nothing is wrong”.",
+    "Profile too slow. The assumed profile was 10 m/s too slow.",
+  ]
+}
+
+fn shows_every_tell(tab: BrowserTab) -> Bool {
+  Answer.all.all(option => tab.is_visible(option.tell))
+}
+
+test "the tells can be read before and after an answer, and the focus follows" {
+  tab = open_survey(1)
+  expect shows_every_tell(tab)
+  tab.press_in("Wrong tide", "enter")
+  expect shows_every_tell(tab) and tab.is_focused(css("#debrief"))
+  tab.press_in("Next survey", "enter")
+  expect tab.is_focused(css("#lesson-title"))
+}
+
+test "a double click doesn't skip the feedback or answer the next survey" {
+  set_time_limit(120s)
+  tab = open_survey(1)
+  for number, option in Answer.all {
+    tab.double_click(option.label)
+    expect place(tab) == "Survey {number + 1} of 8"
+    tab.double_click("Next survey")
+    expect place(tab) == "Survey {number + 2} of 8" and feedback(tab).is_empty()
+  }
+}
+
+test "the ships, their headings and the depth marks line up, and a step is plain on any screen" {
+  set_time_limit(120s)
+  tab = open_survey(4)
+  tab.resize(each(320, 700, 1280), 600)
+  expect not tab.overflows_horizontally(css("html"))
+    and not tab.overflows_horizontally(css("[role=tablist]"))
+  expect tab.texts(css(".heading")) == ["Toward you", "Away", "Toward you"]
+  for line in Line.all {
+    ship = tab.bounding_box(css(".ship.{line.name}-pass"))
+    expect (ship.x + ship.width / 2.0).is_near(under_ship(tab, line).0, 1.0)
+  }
+
+  // The middle pass is 2.5 m below the left one, which is at 100 m.
+  expect under_ship(tab, :middle).1 - under_ship(tab, :left).1 > 50.0
+  mark = tab.bounding_box(css(".depth-mark", text: "100 m"))
+  expect (mark.y + mark.height).is_near(under_ship(tab, :left).1, 1.0)
+
+  // deal.tests finds that no picture spans more than 35 m.
+  expect tab.bounding_box(css(".scene .plot")).height >= 350.0
+}
+
+// Where the sounding straight below a ship is on the screen.
+fn under_ship(tab: BrowserTab, line: Line) -> (F64, F64) {
+  box = tab.bounding_box(css(".{line.name}-pass .sounding:nth-child(31)"))
+  (box.x + box.width / 2.0, box.y + box.height / 2.0)
+}
