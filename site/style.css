@@ -55,7 +55,7 @@ h1 { font-size: 1.9rem; line-height: 1.1 }
 h2, h3, p { margin: 0 }
 
 /* These only take the focus so that a screen reader goes on from the right place. */
-:is(h2, .debrief):focus { outline: none }
+:is(h2, .debrief, .overlaps):focus { outline: none }
 
 .step {
   display: inline-grid;

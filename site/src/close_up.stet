@@ -2,6 +2,8 @@
 // water, since those would show a profile.
 import icons { Icon }
 import ./drawing { Depths, percent_across, reach }
+import ./gaps { GapChart }
+import ./overlap { Overlap }
 import ./ray { Point }
 import ./scene { Ground, Legend, Scene, Ship, Soundings }
 import ./seabed { Seabed }
@@ -59,4 +61,36 @@ pub view Keys(shows_seabed: Bool) {
     }
     if shows_seabed { <span class="key seabed-key">"Real seabed"</span> }
   </Legend>
+}
+
+pub view Overlaps(passes: Survey) {
+  <div class="overlaps" id="overlaps" tabindex="-1">
+    <Shared side="left" shared={passes.left_overlap()} left={:left} right={:middle}/>
+    <Shared side="right" shared={passes.right_overlap()} left={:middle} right={:right}/>
+  </div>
+}
+
+view Shared(side: Str, shared: Overlap, left: Line, right: Line) {
+  live widest = shared.widest_gap() else panic("a fair survey's passes overlap")
+  live center = (left.ship_x + right.ship_x) / 2
+
+  <div class="overlap">
+    <p>
+      if shared.verdict() == :agree {
+        <b class="success">"The {side} overlap agrees."</b>
+      } else {
+        <b class="danger">"The {side} overlap disagrees."</b>
+      }
+      // No widest gap here is near the tolerance, so it needn't be rounded up as lesson 3's is.
+      " It's " <span class="number">"{shared.width()} m"</span>
+      " wide. Widest gap: " <span class="number">"{@widest.size().to_fixed(2)} m"</span>
+    </p>
+    <GapChart
+      overlap={shared}
+      half_width={reach - @center.abs()}
+      center={@center}
+      left={left}
+      right={right}
+    />
+  </div>
 }

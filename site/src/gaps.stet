@@ -1,23 +1,30 @@
-// A close-up of the overlap, under the sea and lined up with it.
+// A close-up of an overlap. In lesson 3, it's under the sea and lined up with it.
 import ./drawing
 import ./overlap { Gap, Overlap, tolerance }
 import ./ray { Point }
+import ./survey { Line }
 import ./wording { meters }
 
-pub view GapChart(overlap: Overlap, half_width: Int) {
+pub view GapChart(
+  overlap: Overlap,
+  half_width: Int,
+  center: Int = 0,
+  left: Line = :left,
+  right: Line = :right,
+) {
   // The chart zooms in as the passes come together, so the band of agreement seems to grow.
   live limit = max(1.0, 1.15 * (overlap.widest_gap()?.size() else 0.0))
 
   <div class="gap-chart plot">
     <svg
-      viewBox="{-half_width} {-@limit} {2 * half_width} {2.0 * @limit}"
+      viewBox="{center - half_width} {-@limit} {2 * half_width} {2.0 * @limit}"
       preserveAspectRatio="none"
       role="img"
       aria-label="The gap between the passes, across their overlap"
     >
       <rect
         class="tolerance"
-        x={-half_width}
+        x={center - half_width}
         y={-tolerance}
         width={2 * half_width}
         height={2.0 * tolerance}
@@ -26,8 +33,8 @@ pub view GapChart(overlap: Overlap, half_width: Int) {
       // The widest gap is often between stations, and it may be the only one that's too wide.
       if overlap.widest_gap() is some(widest) { <g><Bar class="widest-gap" gap={widest}/></g> }
     </svg>
-    <span class="gap-label top left-pass">"Left pass shallower"</span>
-    <span class="gap-label bottom right-pass">"Right pass shallower"</span>
+    <span class="gap-label top {left.name}-pass">"{left.label} shallower"</span>
+    <span class="gap-label bottom {right.name}-pass">"{right.label} shallower"</span>
     <span class="gap-label band">"Green band: ±{meters(tolerance)}"</span>
   </div>
 }

@@ -1,5 +1,5 @@
 // The fourth lesson, in which the trainee says what's wrong with a survey, if anything.
-import ./close_up { CloseUp, Keys }
+import ./close_up { CloseUp, Keys, Overlaps }
 import ./course { Course }
 import ./fault { Truth }
 import ./finding
@@ -26,15 +26,22 @@ pub view Spot() {
   <div class="brief">
     <Progress/>
     <h2 id="lesson-title" tabindex="-1">"What's wrong, if anything?"</h2>
-    <p>"The middle pass was run the other way. Compare each pass's edges with its neighbor."</p>
+    // On a phone this is above the picture, so she goes on from it to the seabed and the switch.
+    if @asked.reply is some(reply) and @revealed is some(truth) {
+      <Feedback reply={reply} truth={truth}/>
+    } else {
+      <p>"The middle pass was run the other way. Compare each pass's edges with its neighbor."</p>
+    }
   </div>
   <Stage/>
   <div class="controls">
-    if @asked.reply is some(reply) and @revealed is some(truth) {
-      <Feedback reply={reply} truth={truth}/>
-      <Tells/>
-    } else {
+    if @asked.reply is none {
       <Options/>
+    } else {
+      if not @round.is_over() {
+        <button class="primary" on.click={go_on(event)}>"Next survey"</button>
+      }
+      <Tells/>
     }
   </div>
 }
@@ -56,19 +63,50 @@ view Stage() {
     <CloseUp passes={@passes} depths={@depths} real_seabed={@revealed?.sea.seabed}/>
     <div class="under-picture">
       <Keys shows_seabed={@revealed is not none}/>
+      <Aid/>
     </div>
+    if @asked.shows_gaps { <Overlaps passes={@passes}/> }
     <div class="tallies">
       for line in Line.all { <Tally name={line.label} pass={@passes.pass(line)}/> }
     </div>
   </div>
 }
 
-// The second half of a double click would land on whichever button had just appeared, and an answer
-// can't be taken back.
+view Aid() {
+  if not @asked.shows_gaps {
+    <div class="row">
+      <span class="muted" id="cost">"This marks your answer “with help”."</span>
+      <button class="small" aria-describedby="cost" on.click={show_gaps(event)}>
+        "Show the gaps"
+      </button>
+    </div>
+  } else if @revealed is none {
+    <span class="practice">"Your answer will be marked “with help”."</span>
+  } else if @revealed?.fault is not none {
+    <label>
+      <input
+        type="checkbox"
+        role="switch"
+        checked={@asked.is_corrected}
+        on.change={@work.set_corrected(checked)}
+      />
+      "Correct the fault"
+    </label>
+  }
+}
+
+// The second half of a double click would land on whichever button had just appeared, and neither
+// an answer nor help can be taken back.
 fn answer(given: Answer, click: PointerEvent) {
   if click.click_count > 1 { return }
   @work.answer(given)
   Window.focus("debrief")
+}
+
+fn show_gaps(click: PointerEvent) {
+  if click.click_count > 1 { return }
+  @work.show_gaps()
+  Window.focus("overlaps")
 }
 
 fn go_on(click: PointerEvent) {
@@ -108,7 +146,4 @@ view Feedback(reply: Reply, truth: Truth) {
     <p><b>"{reply.right.label}. "</b> {finding.describe(truth)}</p>
     <p><b>"The tell: "</b> {reply.right.tell}</p>
   </div>
-  if not @round.is_over() {
-    <button class="primary" on.click={go_on(event)}>"Next survey"</button>
-  }
 }

@@ -1,6 +1,6 @@
 import test_tabs { BrowserTab, css, role }
 import ./ray { Point }
-import ./reading { corners, open_lesson, soundings }
+import ./reading { corners, open_lesson, soundings, tip }
 
 with test_tabs
 
@@ -12,6 +12,7 @@ const first_answers = [
 fn open_survey(number: Int) -> BrowserTab {
   tab = open_lesson("Spot the fault")
   for given in first_answers[..number - 1] {
+    if given == "Sonar tilted" { tab.click("Show the gaps") }
     tab.click(given)
     tab.click("Next survey")
   }
@@ -29,6 +30,13 @@ fn is_level(points: [Point], depth: F64) -> Bool {
 
 fn feedback(tab: BrowserTab) -> List<Text> { tab.texts(css("#debrief > *")) }
 
+fn verdicts(tab: BrowserTab) -> List<Text> { tab.texts(css(".overlap b")) }
+
+const both_agree: List<Text> = ["The left overlap agrees.", "The right overlap agrees."]
+
+// The left overlap's width and widest gap, and then the right one's.
+fn figures(tab: BrowserTab) -> List<Text> { tab.texts(css(".overlap .number")) }
+
 fn place(tab: BrowserTab) -> Text { tab.texts(css(".progress > span"))[0] }
 
 test "survey 1's smiles are from a profile that's too fast" {
@@ -45,6 +53,15 @@ test "survey 1's smiles are from a profile that's too fast" {
     "The tell: In both overlaps, each pass's edge rides above its neighbor.",
   ]
   expect corners(tab, ".seabed").all(corner => corner.depth == 100.0)
+  expect figures(tab) == ["365 m", "4.75 m", "365 m", "4.75 m"]
+  expect verdicts(tab) == ["The left overlap disagrees.", "The right overlap disagrees."]
+
+  frame = tab.attribute(css(".scene svg[role=img]"), "viewBox")
+  tab.click("Correct the fault")
+  expect Line.all.all(line => is_level(drawn(tab, line), 100.0)) and verdicts(tab) == both_agree
+  expect tab.attribute(css(".scene svg[role=img]"), "viewBox") == frame
+  tab.click("Correct the fault")
+  expect drawn(tab, :middle) == middle and figures(tab)[1] == "4.75 m"
 }
 
 test "survey 2's smile is a real valley, and a wrong answer stands" {
@@ -58,26 +75,43 @@ test "survey 2's smile is a real valley, and a wrong answer stands" {
     "The tell: Both overlaps agree.",
   ]
   expect corners(tab, ".seabed").has(Point { x: 0.0, depth: 112.0 })
+  expect verdicts(tab) == both_agree and not tab.is_visible("Correct the fault")
   expect tab.count(css(".answers button")) == 0
   expect tab.count(css(".progress .right:first-child + .wrong + i:not(.right, .wrong)")) == 1
 }
 
-test "survey 3's sonar is tilted" {
+test "survey 3's sonar is tilted, and its gaps count as help even after another lesson" {
   tab = open_survey(3)
   expect drawn(tab, :left)[60].is_within(0.02, Point { x: 61.37, depth: 95.80 })
   expect drawn(tab, :middle)[60].is_within(0.02, Point { x: 298.57, depth: 104.18 })
+  tab.click("Show the gaps")
+  expect figures(tab) == ["365 m", "5.07 m", "355 m", "4.99 m"]
+  expect tab.count(css(".seabed")) == 0 and tab.is_focused(css("#overlaps"))
   tab.click(role(:tab, "Bend the beams"))
   tab.click(role(:tab, "Spot the fault"))
   tab.click("Sonar tilted")
-  expect feedback(tab)[..2]
-    == ["Right", "Sonar tilted. It leaned by 0.8°, so that the outer passes' right edges rose."]
+  expect feedback(tab)[..2] == [
+    "Right, with help",
+    "Sonar tilted. It leaned by 0.8°, so that the outer passes' right edges rose.",
+  ]
 }
 
 test "survey 4's tide is wrong" {
   tab = open_survey(4)
   expect is_level(drawn(tab, :middle), 102.5)
   expect is_level(drawn(tab, :left), 100.0) and is_level(drawn(tab, :right), 100.0)
+  expect tab.count(css(".gap-chart")) == 0
   tab.click("Wrong tide")
+  expect figures(tab) == ["295 m", "2.50 m", "295 m", "2.50 m"]
+
+  // Each chart's bars point to the name of the outer pass, which is the shallower.
+  expect tab.texts(css(".gap-label.top")) == ["Left pass shallower", "Middle pass shallower"]
+  expect tab.texts(css(".gap-label.bottom")) == ["Middle pass shallower", "Right pass shallower"]
+  for number in 1..=59 {
+    expect tip(tab, ".overlap:first-child .gap:nth-of-type({number})").depth == -2.5
+    expect tip(tab, ".overlap:last-child .gap:nth-of-type({number})").depth == 2.5
+  }
+
   expect feedback(tab)[..2]
     == ["Right", "Wrong tide. The middle pass's soundings were all 2.5 m too deep."]
 }
@@ -98,6 +132,10 @@ test "survey 5's profile is too slow, and two of its beams are lost" {
     "You said “Nothing is wrong”.",
     "Profile too slow. The assumed profile was 10 m/s too slow.",
   ]
+  expect figures(tab)[1] == "6.09 m" and figures(tab)[3] == "6.09 m"
+  expect drawn(tab, :middle)[30].depth == 117.21
+  tab.click("Correct the fault")
+  expect drawn(tab, :middle)[30].depth == 118.0 and tab.texts(css(".tally p, .tally li")) == tallies
 }
 
 fn shows_every_tell(tab: BrowserTab) -> Bool {

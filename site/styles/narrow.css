@@ -26,5 +26,5 @@
   main .shifter { min-height: 5rem }
   main .three-passes .scene { grid-template-rows: 4.6rem 22rem 1.6rem }
   main .heading { --mast: 3.4rem; font-size: 0.65rem }
-  main .follower, main .primer { grid-template-columns: minmax(0, 1fr) }
+  main .follower, main .overlaps, main .primer { grid-template-columns: minmax(0, 1fr) }
 }

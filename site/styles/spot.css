@@ -38,6 +38,15 @@
 
 .under-picture .legend { position: static; justify-content: start }
 
+.overlaps { display: grid; grid-template-columns: 1fr 1fr; gap: 1px; padding-top: 1px; background: var(--edge) }
+.overlap { display: grid; grid-template-rows: 1fr auto; background: var(--panel) }
+.overlap p { order: -2; padding: 0.4rem 0.75rem; font-size: 0.8rem }
+.overlap .number { white-space: nowrap }
+
+/* The bars fill much of the chart's width, so the labels get rows of their own. */
+.stage .overlap .gap-chart { min-height: 7rem }
+.overlap .gap-chart > svg:first-child { top: 1.5rem; height: calc(100% - 3rem) }
+
 .tallies {
   display: grid;
   grid-template-columns: repeat(auto-fit, minmax(14rem, 1fr));
