@@ -57,11 +57,14 @@ spec fn keeps_replies(was: Round, now: Round) -> Bool {
   }
 }
 
+// This is dealt as the page is built, so that it doesn't slow the page's loading.
+const first_round = deal.round(1)
+
 pub fn Course.new() -> Course {
   claim result.number == 1
 
   var rounds = Map<RoundNumber, Round>()
-  rounds[1] = Round { puzzles: deal.round(1) }
+  rounds[1] = Round { puzzles: first_round }
   Course { rounds, number: 1 }
 }
 
