@@ -1,10 +1,12 @@
 // The fourth lesson, in which the trainee says what's wrong with a survey, if anything.
 import ./close_up { CloseUp, Keys, Overlaps }
 import ./course { Course }
+import ./deal { RoundNumber }
 import ./fault { Truth }
 import ./finding
 import ./puzzle { Reply }
 import ./result { Tally }
+import ./round_picker { RoundPicker }
 import ./survey { Line }
 import ./tell { Answer }
 import ./zoom
@@ -24,6 +26,12 @@ live depths = match @revealed {
 
 pub view Spot() {
   <div class="brief">
+    // The key clears a refusal once she moves on.
+    <RoundPicker
+      key={(@work.number, @round.position)}
+      current={@work.number}
+      on.open={open_round(value)}
+    />
     <Progress/>
     <h2 id="lesson-title" tabindex="-1">"What's wrong, if anything?"</h2>
     // On a phone this is above the picture, so she goes on from it to the seabed and the switch.
@@ -112,6 +120,11 @@ fn show_gaps(click: PointerEvent) {
 fn go_on(click: PointerEvent) {
   if click.click_count > 1 { return }
   @work.go_on()
+  Window.focus("lesson-title")
+}
+
+fn open_round(number: RoundNumber) {
+  @work.open(number)
   Window.focus("lesson-title")
 }
 

@@ -188,3 +188,61 @@ fn under_ship(tab: BrowserTab, line: Line) -> (F64, F64) {
   box = tab.bounding_box(css(".{line.name}-pass .sounding:nth-child(31)"))
   (box.x + box.width / 2.0, box.y + box.height / 2.0)
 }
+
+fn ask_for_round(tab: BrowserTab, typed: Str) {
+  tab.type("Round number", typed)
+  tab.click("Open round")
+}
+
+test "anything but a round's number is refused in a sentence, and changes nothing" {
+  refusal = "A round's number is a whole number from 1 to 9999."
+  tab = open_survey(2)
+  before = tab.screen()
+  ask_for_round(tab, each("0", "10000", "2.5", "abc", ""))
+  expect tab.is_visible(refusal) and tab.is_visible("Round 1") and place(tab) == "Survey 2 of 8"
+  for typed in ["7", ""] { tab.type("Round number", typed) }
+  expect tab.screen() == before
+
+  tab.click("Open round")
+  tab.click("Wrong tide")
+  tab.click("Next survey")
+  expect not tab.is_visible(refusal)
+}
+
+test "each round keeps its own switch and its own help" {
+  tab = open_survey(1)
+  tab.click("Wrong tide")
+  tab.click("Correct the fault")
+  ask_for_round(tab, "4217")
+  tab.click("Show the gaps")
+  ask_for_round(tab, "1")
+  expect tab.is_checked("Correct the fault") and verdicts(tab) == both_agree
+  expect feedback(tab)[0] == "Wrong"
+  ask_for_round(tab, "4217")
+  tab.click("Nothing is wrong")
+  expect feedback(tab)[0] == "Right, with help"
+}
+
+// Answers all of a new round, and gives the middle pass of each survey.
+fn play_round(tab: BrowserTab, number: Str) -> List<List<Point>> {
+  ask_for_round(tab, number)
+  var seen = List<List<Point>>()
+  for position in 0..8 {
+    if position > 0 { tab.click("Next survey") }
+    seen.push(drawn(tab, :middle))
+    tab.click("Wrong tide")
+  }
+
+  seen
+}
+
+test "after a reload, a round has the same surveys, with none answered" {
+  set_time_limit(120s)
+  tab = open_survey(1)
+  before = play_round(tab, "4217")
+  tab.reload()
+  tab.click(role(:tab, "Spot the fault"))
+  expect tab.is_visible("Round 1")
+  expect play_round(tab, "4217") == before
+  expect not play_round(tab, "4218").any(middle => before.has(middle))
+}

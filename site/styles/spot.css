@@ -55,6 +55,10 @@
   border-top: 1px solid var(--edge);
 }
 
+.round-picker { display: grid; grid-template-columns: 1fr 5.5rem auto; gap: 0.3rem 0.4rem; align-items: center; max-width: none }
+.round-picker input { min-width: 0; min-height: 0; height: 1.9rem }
+.round-picker span { grid-column: 1 / -1 }
+
 .answers { display: grid; gap: 0.4rem }
 .answers button { display: grid; gap: 0.1rem; justify-content: stretch; height: auto; padding: 0.5rem 0.8rem; line-height: 1.3; text-align: start; white-space: normal }
 .answers small, .tells dd { color: var(--muted-foreground); font-size: 0.8rem; font-weight: normal }
