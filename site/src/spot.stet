@@ -1,12 +1,13 @@
 // The fourth lesson, in which the trainee says what's wrong with a survey, if anything.
 import ./close_up { CloseUp, Keys, Overlaps }
-import ./course { Course }
+import ./course { Course, Position }
 import ./deal { RoundNumber }
 import ./fault { Truth }
 import ./finding
 import ./puzzle { Reply }
 import ./result { Tally }
 import ./round_picker { RoundPicker }
+import ./summary { Replies }
 import ./survey { Line }
 import ./tell { Answer }
 import ./zoom
@@ -28,35 +29,70 @@ pub view Spot() {
   <div class="brief">
     // The key clears a refusal once she moves on.
     <RoundPicker
-      key={(@work.number, @round.position)}
+      key={(@work.number, @round.position, @round.shows_summary)}
       current={@work.number}
       on.open={open_round(value)}
     />
     <Progress/>
-    <h2 id="lesson-title" tabindex="-1">"What's wrong, if anything?"</h2>
-    // On a phone this is above the picture, so she goes on from it to the seabed and the switch.
-    if @asked.reply is some(reply) and @revealed is some(truth) {
-      <Feedback reply={reply} truth={truth}/>
-    } else {
-      <p>"The middle pass was run the other way. Compare each pass's edges with its neighbor."</p>
-    }
+    if @round.shows_summary { <Score/> } else { <Question/> }
   </div>
-  <Stage/>
+  if @round.shows_summary {
+    <Replies
+      replies={@round.puzzles.filter_map(listed => listed.reply)}
+      on.look={look_again(value)}
+    />
+  } else {
+    <Stage/>
+  }
   <div class="controls">
     if @asked.reply is none {
       <Options/>
     } else {
-      if not @round.is_over() {
-        <button class="primary" on.click={go_on(event)}>"Next survey"</button>
-      }
+      <WayOn/>
       <Tells/>
     }
   </div>
 }
 
+view Question() {
+  <h2 id="lesson-title" tabindex="-1">"What's wrong, if anything?"</h2>
+
+  // On a phone this is above the picture, so she goes on from it to the seabed and the switch.
+  if @asked.reply is some(reply) and @revealed is some(truth) {
+    <Feedback reply={reply} truth={truth}/>
+  } else {
+    <p>"The middle pass was run the other way. Compare each pass's edges with its neighbor."</p>
+  }
+}
+
+view Score() {
+  <h2 id="lesson-title" tabindex="-1">"Summary of round {@work.number}"</h2>
+  <p>
+    "You got {@round.score()} of {@round.puzzles.size} right, {@round.right_with_help()} with help."
+  </p>
+}
+
+view WayOn() {
+  if @round.shows_summary {
+    <button class="primary" on.click={open_round(@work.next_number())}>
+      "Next: round {@work.next_number()}"
+    </button>
+  } else {
+    <button class="primary" on.click={go_on(event)}>
+      if @round.is_over() { "See the summary" } else { "Next survey" }
+    </button>
+  }
+}
+
 view Progress() {
   <div class="progress">
-    <span>"Survey {@round.position + 1} of {@round.puzzles.size}"</span>
+    <span>
+      if @round.shows_summary {
+        "All answered"
+      } else {
+        "Survey {@round.position + 1} of {@round.puzzles.size}"
+      }
+    </span>
     <div aria-hidden="true">
       for number, listed in @round.puzzles key number {
         is_right = listed.reply?.is_right()
@@ -125,6 +161,11 @@ fn go_on(click: PointerEvent) {
 
 fn open_round(number: RoundNumber) {
   @work.open(number)
+  Window.focus("lesson-title")
+}
+
+fn look_again(position: Position) {
+  @work.look_again(position)
   Window.focus("lesson-title")
 }
 

@@ -246,3 +246,57 @@ test "after a reload, a round has the same surveys, with none answered" {
   expect play_round(tab, "4217") == before
   expect not play_round(tab, "4218").any(middle => before.has(middle))
 }
+
+test "round 1 waits while another is opened, and its summary leads back to any survey" {
+  set_time_limit(120s)
+  tab = open_survey(6)
+  before = tab.screen()
+  ask_for_round(tab, "4217")
+  tab.click("Wrong tide")
+  ask_for_round(tab, "1")
+  expect place(tab) == "Survey 6 of 8" and tab.screen() == before
+  for step in ["Wrong tide", "Next survey", "Profile too slow", "Next survey", "Profile too slow"] {
+    expect not tab.is_visible("See the summary")
+    tab.click(step)
+  }
+
+  tab.click("See the summary")
+  expect tab.texts(css(".brief h2, .brief p"))
+    == ["Summary of round 1", "You got 6 of 8 right, 1 with help."]
+  expect tab.texts(css(".summary td")).chunks(4).map(row => row.join(" | ")) == [
+    "Survey 1 | Profile too fast | Profile too fast | Right",
+    "Survey 2 | Profile too fast | Nothing is wrong | Wrong",
+    "Survey 3 | Sonar tilted | Sonar tilted | Right, with help",
+    "Survey 4 | Wrong tide | Wrong tide | Right",
+    "Survey 5 | Nothing is wrong | Profile too slow | Wrong",
+    "Survey 6 | Wrong tide | Wrong tide | Right",
+    "Survey 7 | Profile too slow | Profile too slow | Right",
+    "Survey 8 | Profile too slow | Profile too slow | Right",
+  ]
+  expect shows_every_tell(tab) and tab.is_focused(css("#lesson-title"))
+
+  summed_up = tab.screen()
+  tab.click("Survey 2")
+  expect place(tab) == "Survey 2 of 8" and tab.count(css(".answers button")) == 0
+  expect feedback(tab)[..2] == ["Wrong", "You said “Profile too fast”."]
+  tab.click("See the summary")
+  tab.click("Next: round 2")
+  expect tab.is_visible("Round 2") and place(tab) == "Survey 1 of 8"
+  ask_for_round(tab, "1")
+  expect tab.screen() == summed_up
+}
+
+test "the summary of round 9999 fits a phone, and leads to round 1" {
+  set_time_limit(120s)
+  tab = open_survey(2)
+  ask_for_round(tab, "9999")
+  for _ in 0..8 {
+    tab.click("Wrong tide")
+    tab.click(css(".controls .primary"))
+  }
+
+  tab.resize(320, 600)
+  expect not tab.overflows_horizontally(css("html"))
+  tab.click("Next: round 1")
+  expect tab.is_visible("Round 1") and place(tab) == "Survey 2 of 8"
+}

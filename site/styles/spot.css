@@ -56,7 +56,7 @@
 }
 
 .round-picker { display: grid; grid-template-columns: 1fr 5.5rem auto; gap: 0.3rem 0.4rem; align-items: center; max-width: none }
-.round-picker input { min-width: 0; min-height: 0; height: 1.9rem }
+.round-picker :is(input, button) { min-width: 0; min-height: 0; height: 1.9rem }
 .round-picker span { grid-column: 1 / -1 }
 
 .answers { display: grid; gap: 0.4rem }
@@ -69,3 +69,6 @@
 
 .debrief.verdict { --ink: var(--destructive) }
 .debrief.right { --ink: var(--success) }
+
+.summary { grid-area: stage }
+.summary tr, .summary th { --row-background: var(--night); background: var(--night) }
