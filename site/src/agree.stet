@@ -26,7 +26,7 @@ live half_width = reach + @current.spacing / 2
 // Until the sea is revealed, the picture shows the water as the ship believes it to be.
 live shown_water = @current.revealed_sea()?.water else @current.assumed
 
-pub view Agree() {
+pub view Agree(on.finish) {
   <div class="brief">
     <SitePicker/>
     <h2 id="lesson-title" tabindex="-1">"Make the passes agree"</h2>
@@ -58,7 +58,11 @@ pub view Agree() {
       </button>
     </div>
     <Verdict overlap={@survey.overlap}/>
-    if @current.revealed_sea() is some(sea) { <Debrief sea={sea}/> } else { <Decision/> }
+    if @current.revealed_sea() is some(sea) {
+      <Debrief sea={sea} on.finish={on.finish()}/>
+    } else {
+      <Decision/>
+    }
     <div>
       <PassTally pass={@survey.left}/>
       <PassTally pass={@survey.right}/>
@@ -196,7 +200,7 @@ view Decision() {
   }
 }
 
-view Debrief(sea: Sea) {
+view Debrief(sea: Sea, on.finish) {
   <div class="debrief" id="debrief" tabindex="-1">
     <p>
       <b>
@@ -218,6 +222,8 @@ view Debrief(sea: Sea) {
   <div class="row">
     if @chosen + 1 < @jobs.size {
       <button class="primary" on.click={next_site()}>"Next site"</button>
+    } else {
+      <button class="primary" on.click={on.finish()}>"Next: spot the fault"</button>
     }
     <button on.click={start_over()}>"Start this site over"</button>
   </div>

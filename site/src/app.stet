@@ -61,7 +61,7 @@ view Page() {
       match @lesson {
         :explore => <Explore on.finish={go_to(:predict)}/>
         :predict => <Predict on.finish={go_to(:agree)}/>
-        :agree => <Agree/>
+        :agree => <Agree on.finish={go_to(:spot)}/>
         :spot => <Spot/>
       }
     </tabs.Panel>

@@ -1,6 +1,6 @@
 import test_tabs { BrowserTab, css, open_blank_tab, open_tab, role }
 import ./ray { Point }
-import ./reading { open_lesson, soundings }
+import ./reading { open_lesson, set_profile, soundings }
 
 with test_tabs
 
@@ -16,6 +16,22 @@ test "each lesson leads to the next" {
 
   tab.click("Next: match two passes")
   expect tab.is_visible("Make the passes agree") and tab.is_focused(css("#lesson-title"))
+}
+
+test "lesson 3's last site leads on to lesson 4, once it's signed off or given up" {
+  tab = open_lesson("Match two passes")
+  for _ in 0..2 {
+    tab.click("Give up and look")
+    expect not tab.is_visible("Next: spot the fault")
+    tab.click("Next site")
+  }
+
+  tab.type("Distance between passes", "240")
+  set_profile(tab, "Assumed", [1516, 1512, 1504, 1500, 1502, 1504])
+  expect not tab.is_visible("Next: spot the fault")
+  tab.click(each("Sign off the survey", "Give up and look"))
+  tab.click("Next: spot the fault")
+  expect tab.is_visible("What's wrong, if anything?") and tab.is_focused(css("#lesson-title"))
 }
 
 test "a handle follows the mouse, and stays where it's let go" {
@@ -58,7 +74,7 @@ test "a handle moves by the arrow keys" {
   expect tab.texts(css(".handle span"))[0] == "1522"
 }
 
-test "every lesson fits a phone, with the sea and the chart on one screen" {
+test "every lesson with a profile fits a phone, with the sea and the chart on one screen" {
   set_time_limit(120s)
   tab = open_lesson(each("Bend the beams", "Predict the curl", "Match two passes"))
   tab.resize(360, 700)
