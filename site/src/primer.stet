@@ -24,13 +24,16 @@ pub view Primer() {
       <p>
         "A real valley stays where it is, but a false one follows the ship. So look for ridges or "
         "troughs that run along your survey lines, and for neighboring passes that cross in an X "
-        "where they overlap."
+        "where they overlap. A tilted sonar can make an X too, and a wrong tide makes a step, so "
+        "check both sides of a pass before you blame the profile."
       </p>
     </section>
     <p class="small-print">
-      "Depths are stretched in the pictures, and the waters differ more than most real ones do. The "
-      "sea here changes only with depth, the ship never rolls, and a probe on its hull always knows "
-      "the speed at the surface. The sonar listens for half a second."
+      "Depths are stretched in the pictures, most of all in lesson 4, which leaves out the water "
+      "above the soundings. The waters differ more than most real ones do. The sea here changes only "
+      "with depth, and a probe on the hull always knows the speed at the surface. The ship never "
+      "rolls, but in lesson 4 its sonar may be fixed at a tilt, or one pass may use the wrong tide. "
+      "The sonar listens for half a second."
     </p>
   </footer>
 }
