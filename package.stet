@@ -11,5 +11,11 @@ limits site
   only site/src/job may use site/src/sites.stet
   only site/src/agree may use site/src/job.stet
   only site/src/app may use site/src/agree.stet
+  // A survey's truth goes only to its puzzle, and a puzzle only to lesson 4.
+  only site/src/deal may use site/src/first_surveys.stet, site/src/puzzle.Puzzle.of
+  only site/src/course may use site/src/deal.round, site/src/puzzle.Puzzle.answer
+  only site/src/spot may use site/src/course.stet except site/src/course.read_number
+  only site/src/puzzle, site/src/spot may use site/src/fault.stet
+  only site/src/app may use site/src/spot.stet
 
 ui site/

@@ -59,3 +59,14 @@ refused 'other-route.*Job.new' agree '' 'task spy { @jobs[0] = Job(@current.site
 
 # The job
 refused 'other-route.*real_sea' job '' 'task spy { Console.print("{sites.all[0].real_sea().water.speeds[3]}") }'
+
+# Lesson 4
+refused 'private' spot '' 'pub view Spy() { <p>"{@asked.truth.sea.water.speeds[3]}"</p> }'
+refused 'spec' spot '' 'pub view Spy() { <p>"{puzzle.hidden(@asked).sea.water.speeds[3]}"</p> }'
+refused 'over-limits.*first_surveys' spot first_surveys 'pub const spy = first_surveys.all()'
+refused 'over-limits.*Puzzle.answer' spot '' \
+  'pub fn spy(edit peeked: puzzle.Puzzle) { peeked.answer(:tide) }'
+refused 'other-route.*Course.answer' spot '' 'task spy { @work.answer(:tide) }'
+refused 'other-route.*Course.new' spot '' 'task spy { @work = Course() }'
+refused 'over-limits.*Truth.survey' overlap fault \
+  'pub fn spy(sea: sonar.Sea) -> Swath { fault.Truth { sea, fault: none }.survey().left }'

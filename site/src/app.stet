@@ -1,10 +1,12 @@
 import site
 import widgets/tabs
 import ./agree { Agree }
+import ./course
 import ./explore { Explore }
 import ./job
 import ./predict { Predict }
 import ./primer { Primer }
+import ./puzzle
 import ./sites
 import ./spot { Spot }
 
@@ -20,6 +22,15 @@ claim never uses job.Job.new except [agree.jobs]
 
 // A site's sea is read only by the two functions whose claims say what they give out.
 claim never uses sites.Site.real_sea except [job.Job.survey, job.Job.revealed_sea]
+
+// Only the view with lesson 4's five buttons gives an answer, so no other can see a survey's truth
+// by answering it or a copy of it.
+claim never uses puzzle.Puzzle.answer except [course.Course.answer]
+claim never uses course.Course.answer except [spot.answer]
+claim never uses spot.answer except [spot.Options]
+
+// A new course has no answers, so the page makes one only as it loads.
+claim never uses course.Course.new except [spot.work]
 
 const config = site.Config { base: "./" }
 

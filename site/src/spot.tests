@@ -1,6 +1,6 @@
 import test_tabs { BrowserTab, css, role }
 import ./ray { Point }
-import ./reading { corners, open_lesson, soundings, tip }
+import ./reading { corners, elements, open_lesson, soundings, tip }
 
 with test_tabs
 
@@ -56,10 +56,10 @@ test "survey 1's smiles are from a profile that's too fast" {
   expect figures(tab) == ["365 m", "4.75 m", "365 m", "4.75 m"]
   expect verdicts(tab) == ["The left overlap disagrees.", "The right overlap disagrees."]
 
-  frame = tab.attribute(css(".scene svg[role=img]"), "viewBox")
+  before = frame(tab)
   tab.click("Correct the fault")
   expect Line.all.all(line => is_level(drawn(tab, line), 100.0)) and verdicts(tab) == both_agree
-  expect tab.attribute(css(".scene svg[role=img]"), "viewBox") == frame
+  expect frame(tab) == before
   tab.click("Correct the fault")
   expect drawn(tab, :middle) == middle and figures(tab)[1] == "4.75 m"
 }
@@ -299,4 +299,50 @@ test "the summary of round 9999 fits a phone, and leads to round 1" {
   expect not tab.overflows_horizontally(css("html"))
   tab.click("Next: round 1")
   expect tab.is_visible("Round 1") and place(tab) == "Survey 2 of 8"
+}
+
+// The lesson's words and elements, apart from the soundings, their tallies, the depth scale that's
+// checked against them below, and the round's number.
+fn looks(tab: BrowserTab) -> (List<Text>, List<Text>) {
+  scale = ["depth-mark |", "rule |"]
+  lines = elements(tab, ".lesson", closed: ".soundings, .tallies")
+    .filter(line => not scale.any(start => line.starts_with(start)))
+    .map(line => line.replace(frame(tab), ""))
+  (
+    tab.texts(css(".brief > :not(form), .heading, .axis, .under-picture, .controls, .primer")),
+    lines,
+  )
+}
+
+fn frame(tab: BrowserTab) -> Text {
+  tab.attribute(css(".scene svg[role=img]"), "viewBox") else panic("there's no picture")
+}
+
+// The frame that the soundings call for: 2 m to spare each way, and at least 12 m in all.
+fn frame_around(points: [Point]) -> Text {
+  found = points.map(point => point.depth.round()).sorted()
+  var top = found[0] - 2.0, bottom = found[found.size - 1] + 2.0
+  while bottom - top < 12.0 {
+    top -= 1.0
+    bottom += 1.0
+  }
+
+  "-630 {top.to_fixed(0)} 1260 {(bottom - top).to_fixed(0)}"
+}
+
+test "before an answer, surveys look alike but for what follows from their soundings" {
+  set_time_limit(120s)
+  tab = open_survey(1)
+  first = looks(tab)
+  var met = Set<Text>()
+  for number in 1..=12 {
+    ask_for_round(tab, "{number}")
+    expect looks(tab) == first
+    expect frame(tab) == frame_around(Line.all.flat_map(line => drawn(tab, line)))
+    tab.click("Wrong tide")
+    met.add(tab.texts(css("#debrief b"))[0])
+  }
+
+  // Those had all five answers, and the comparison does see a seabed once it's shown.
+  expect met.size == 5 and looks(tab).1.any(line => line.starts_with("seabed |"))
 }
