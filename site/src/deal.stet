@@ -30,6 +30,11 @@ spec fn has_valley_or_ridge(bed: Seabed) -> Bool {
   bed.mounds.size == 1 and bed.mounds[0].height.abs() >= 5.0 and bed.mounds[0].x.abs() <= 240.0
 }
 
+spec fn fills(dealt: Puzzle, order: Order) -> Bool {
+  hidden(dealt).answer() == order.answer
+    and (order.may_be_flat or has_valley_or_ridge(hidden(dealt).sea.seabed))
+}
+
 // Each of lesson 3's seabeds has two mounds or more, so such a puzzle has none of theirs.
 spec fn is_fresh(dealt: Puzzle) -> Bool {
   dealt.reply is none and not dealt.shows_gaps and hidden(dealt).sea.seabed.mounds.size <= 1
@@ -42,23 +47,40 @@ pub fn round(number: RoundNumber) -> List<Puzzle> {
     hidden(dealt).answer() == :nothing and has_valley_or_ridge(hidden(dealt).sea.seabed)
   }
 
-  var dice = random.new(number)
-  set = if number == 1 { first_surveys.all().map(set_puzzle) } else { List<Puzzle>() }
-  var orders = if number == 1 { List<Order>() } else { one_of_each }
+  var dice = random.new(number), extras = List<Order>()
   for _ in one_of_each.size..round_size {
-    orders.push(Order { answer: Answer.all[dice.below(Answer.all.size)] })
+    extras.push(Order { answer: Answer.all[dice.below(Answer.all.size)] })
   }
 
-  dice.shuffle(edit orders)
-  set + orders.map(order => made_up(order, edit dice))
+  if number == 1 { return set_puzzles() + in_any_order(extras, edit dice) }
+  in_any_order(one_of_each + extras, edit dice)
 }
 
-fn set_puzzle(truth: Truth) -> Puzzle { Puzzle.of(truth) else panic("a set survey isn't fair") }
+fn in_any_order(orders: List<Order>, edit dice: Rng) -> List<Puzzle> {
+  claim result.size == orders.size and result.all(dealt => is_fresh(dealt))
+  claim every order in orders { result.any(dealt => fills(dealt, order)) }
+
+  var shuffled = orders
+  dice.shuffle(edit shuffled)
+  shuffled.map(order => made_up(order, edit dice))
+}
+
+fn set_puzzles() -> List<Puzzle> {
+  claim result.size == one_of_each.size and result.all(dealt => is_fresh(dealt))
+  claim every order in one_of_each { result.any(dealt => fills(dealt, order)) }
+
+  first_surveys.all().map(set_puzzle)
+}
+
+fn set_puzzle(truth: Truth) -> Puzzle {
+  claim identical(hidden(result), truth) and result.reply is none and not result.shows_gaps
+
+  Puzzle.of(truth) else panic("a set survey isn't fair")
+}
 
 // Nearly every try is fair.
 fn made_up(order: Order, edit dice: Rng) -> Puzzle {
-  claim is_fresh(result) and hidden(result).answer() == order.answer
-  claim order.may_be_flat or has_valley_or_ridge(hidden(result).sea.seabed)
+  claim is_fresh(result) and fills(result, order)
 
   loop {
     water = made_up_water(edit dice)
@@ -81,6 +103,8 @@ fn made_up_water(edit dice: Rng) -> Profile {
 
 // A taller one would leave too little of the picture's height for a 1 m step.
 fn made_up_mound(edit dice: Rng) -> Mound {
+  claim result.height.abs() >= 5.0 and result.x.abs() <= 240.0
+
   Mound {
     x: F64(between(-240, 240, edit dice)),
     height: F64(either_way(6, 15, edit dice)),

@@ -89,4 +89,7 @@ pub proof fn only_soundings_show(a: Puzzle, b: Puzzle) {
 
   // The harm would be to ask what the soundings can't tell her.
   claim hidden(a).answer() == hidden(b).answer()
+
+  (one, other) = (hidden(a).answer(), hidden(b).answer())
+  if one != other { tell.no_other_tell_shows(hidden(a).survey(), one, other) }
 }

@@ -95,4 +95,19 @@ spec fn right_rise(gap: Gap) -> F64 { gap.left - gap.right }
 pub proof fn no_other_tell_shows(passes: Survey, answer: Answer, other: Answer) {
   require is_fair(passes, answer), other != answer
   claim not shows(passes, other, 0.501)
+
+  ends_of_agreement(Overlap(passes.left, passes.middle))
+}
+
+proof fn ends_of_agreement(shared: Overlap) {
+  claim if shared.verdict() == :agree and shared.gaps[..] is [first, ..] {
+    left_rise(first) < 0.501 and right_rise(first) < 0.501
+  }
+
+  if shared.verdict() == :agree { close_either_way(shared.gaps[0]) }
+}
+
+proof fn close_either_way(gap: Gap) {
+  require gap.left.abs() <= 1002.0, gap.right.abs() <= 1002.0, (gap.left - gap.right).abs() <= 0.5
+  claim left_rise(gap) < 0.501 and right_rise(gap) < 0.501
 }
