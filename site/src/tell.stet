@@ -103,11 +103,4 @@ proof fn ends_of_agreement(shared: Overlap) {
   claim if shared.verdict() == :agree and shared.gaps[..] is [first, ..] {
     left_rise(first) < 0.501 and right_rise(first) < 0.501
   }
-
-  if shared.verdict() == :agree { close_either_way(shared.gaps[0]) }
-}
-
-proof fn close_either_way(gap: Gap) {
-  require gap.left.abs() <= 1002.0, gap.right.abs() <= 1002.0, (gap.left - gap.right).abs() <= 0.5
-  claim left_rise(gap) < 0.501 and right_rise(gap) < 0.501
 }
