@@ -62,7 +62,8 @@ refused 'other-route.*real_sea' job '' 'task spy { Console.print("{sites.all[0].
 
 # Lesson 4
 refused 'private' spot '' 'pub view Spy() { <p>"{@asked.truth.sea.water.speeds[3]}"</p> }'
-refused 'spec' spot '' 'pub view Spy() { <p>"{puzzle.hidden(@asked).sea.water.speeds[3]}"</p> }'
+refused 'proof-only-function' spot '' \
+  'pub view Spy() { <p>"{puzzle.hidden(@asked).sea.water.speeds[3]}"</p> }'
 refused 'over-limits.*first_surveys' spot first_surveys 'pub const spy = first_surveys.all()'
 refused 'over-limits.*Puzzle.answer' spot '' \
   'pub fn spy(edit peeked: puzzle.Puzzle) { peeked.answer(:tide) }'
