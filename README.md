@@ -14,6 +14,7 @@ It's written in Stet, whose pages are experimental. It has only been tried in Ch
     stet run --watch    # serves it at http://127.0.0.1:8080 (needs Node 22.15 or later)
     stet test --scripts # runs the tests, some of them in Chromium
     stet prove          # proves the claims
+    slow/every_round.sh # checks all 9999 rounds of lesson 4, in some minutes
     stet release        # writes the site to site/dist
 
 ## The owner's rules
@@ -75,6 +76,26 @@ It's written in Stet, whose pages are experimental. It has only been tried in Ch
 - Proved: a shift moves all six speeds by the same amount, and is refused just when one would leave that range (profile.stet).
 - Only tested: that the buttons make those shifts, which are disabled, and the note.
 
+**Every survey in lesson 4 is fair, and shows its own answer's tell and no other's.**
+- Checked on every deal: each survey's soundings are judged before it's used, and a made-up one that's unfair is thrown away for another.
+- Proved: that check passes just the surveys that are fair by the owner's figures, and no other can be put to you (tell.stet, puzzle.stet). In a fair survey, no other fault's tell shows at the overlaps' ends by even 0.501 m, and both overlaps agree only if nothing is wrong.
+- Proved: a round that's dealt has eight unanswered surveys, with every answer, and one with nothing wrong has a valley or ridge of 5 m or more that's centered between the outer ships (deal.stet).
+- Proved: correcting a fault places the same sea's echoes with the true profile (fault.stet). Moving soundings for a tide or a tilt neither loses a beam nor brings one back (swath.stet).
+- Only tested, by the owner's cases: what each fault does to the soundings, and the words and figures on the page.
+- Only tested, for all 9999 rounds by slow/every_round.sh and for a sample by the gate: that dealing finishes, that corrected passes agree, that no seabed is lesson 3's, and that the picture spans 35 m of depth at most. That makes 1 m at least 10 pixels. A test records round 4217, so that a change to the rounds is noticed.
+
+**Nothing hidden reaches you before you answer, except through the soundings and lost beams.**
+- Proved: a survey gives out its sea, its fault and its answer just when it has been answered, and can't be corrected before. Until then, it gives out only soundings and lost beams (puzzle.stet).
+- Checked by the compiler: no view can read a survey's truth another way, and only the view with the five buttons can answer (package.stet, app.stet). test/spies.sh tries that. Nothing would stop a new function in puzzle.stet or deal.stet from giving one away.
+- Only tested: that unanswered surveys look alike but for their soundings and tallies, and that the zoom follows from the soundings alone (spot.tests).
+- Since a round has every answer, its last ones can sometimes be worked out from those before.
+
+**Until a reload, nothing changes an answer that you've given, or its mark of help.**
+- Proved, of each method of a survey and of the course that holds the rounds, including any that's added: an answer and its mark stay, and so does everything about the rounds that you aren't in. An answer is marked just when its gaps were shown first. No survey is skipped, and the summary waits for all eight (puzzle.stet, course.stet).
+- Proved: the score counts the answers that match their surveys' faults (course.stet).
+- Checked by the compiler: the page calls `Course.new` only as it loads (app.stet).
+- Only tested: that the buttons call those methods, the count of answers with help, the summary's table, and which round numbers are refused.
+
 It's also proved that predicting again doesn't change a prediction, and that the quiz moves on only after one (quiz.stet). The rule that the page teaches, that too fast is a smile and too slow a frown, is only tested, as is that the chart's shading gives each question's answer.
 
 The proofs are about calls that return, and none says what a view draws. Tracing a ray and placing an echo are proved never to panic. Elsewhere, an index or a `require` that the compiler can't prove is checked at run time, as are the sliders' values.
@@ -86,18 +107,24 @@ The proofs are about calls that return, and none says what a view draws. Tracing
 - A beam is lost if it turns back up, if its echo takes over half a second, or if the assumed profile turns it back before its time is used up.
 - Edges within 1 m of the middle's depth count as flat.
 - Passes have to be at least 160 m apart and to share 200 m. Two passes on one line agree with any profile, and so do two that barely cross.
+- In lesson 4, the outer ships head toward you and the middle one away. Beams are counted from the picture's left for all three.
+- A made-up seabed is flat, or has one valley or ridge of 6 to 15 m. A made-up profile is out by 4 to 11 m/s at every depth, a tide by 1.2 to 3 m, and a tilt by 0.3° to 0.9°.
+- The eighth answer gets its feedback like the others, with a button for the summary. Gaps that have been shown stay shown.
+- Lesson 4 gives its widest gaps to the nearest centimeter, as the owner's cases do. Lesson 3 rounds up, since its gaps can be at the tolerance.
 
 ## The code
 
-It's all in site/src, with each file's tests beside it. The one script is in test/.
+It's all in site/src, with each file's tests beside it. The scripts are in test/ and slow/.
 
 | Files | Job |
 |-|-|
 | profile, ray, seabed, sonar | The real world, from water to echo times |
 | swath, curl, overlap | From echo times to soundings, their shape and their agreement |
-| quiz, questions, job, hint, sites, waters | The lessons' rules and material |
-| explore, predict, agree | The three lessons' state and views |
-| fan, drawing, wording | Lines, colors and words, as plain functions |
-| app, chart, slider, scene, gaps, follow, result, verdict, beam_log, primer | The other views |
+| quiz, questions, job, hint, sites, waters | The rules and material of lessons 1 to 3 |
+| survey, fault, tell | Lesson 4's three passes, what can be wrong with them, and how to tell |
+| puzzle, first_surveys, deal, course | Its hidden answers, its rounds, and the trainee's place in them |
+| explore, predict, agree, spot | The four lessons' state and views |
+| fan, drawing, zoom, wording, finding | Lines, colors and words, as plain functions |
+| app, chart, slider, scene, gaps, follow, result, verdict, beam_log, close_up, round_picker, summary, primer | The other views |
 
-It uses Stet's look, tabs and data table. It leaves out extra/zoomable, because the sea has to stay lined up with the chart beside it, and the gap chart already magnifies the overlap. The handles are the browser's own sliders, so extra/gestures isn't needed.
+It uses Stet's look, tabs and data table. It leaves out extra/zoomable, because the sea has to stay lined up with the chart beside it, and the gap chart already magnifies the overlap. Lesson 4 has to magnify depth alone, and with no work from the trainee. The handles are the browser's own sliders, so extra/gestures isn't needed.
