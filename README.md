@@ -27,11 +27,17 @@ It's written in Stet, whose pages are experimental. It has only been tried in Ch
 - **A click on a yellow dot follows that dot's own beam,** at whatever size it's drawn. Where dots overlap, the nearest on the screen wins. Any other click follows the nearest real beam, even one on the pale ring around the followed dot. This is only tested, at four widths of screen.
 - **The legends of lessons 1 and 2 have "Lost beam"** whenever a beam is drawn in pink dashes, which is when it has no echo.
 
+### Undo
+
+- **Undo takes back your last step at the chosen site in lesson 3,** and then the one before, to the first. Each site keeps all of its steps until a reload. There's no redo.
+- **A step** is one drag of a slider from press to release, one move of it by a key, or one press of a button that changes the site. That includes signing off, giving up and starting over. Whatever ends up changing nothing isn't a step.
+- **Undo can't make you unsee a sea.** Taking back a sign-off or giving up hides the sea again, but what follows is practice, and a tick that was earned stays. Here the rules above outrank "as it was just before".
+
 ### Spot the fault
 
 - **A survey is three passes,** at −240, 0 and 240 m, with the middle one run the other way. Each is compared with its neighbor by lesson 3's rules. It has one fault at most: a profile that's too fast or too slow, a wrong tide under the middle pass, or a tilted sonar.
 - **Every survey is fair.** Each overlap is at least 200 m wide, and a fault's tell shows by at least 1 m at the first and last stations of both. With nothing wrong, both agree.
-- **Before you answer,** you see the ships, their headings, their soundings and their tallies, zoomed so that a 1 m step is plain. The five tells can always be read. "Show the gaps" marks that survey's answer "with help".
+- **Before you answer,** you see the ships, their headings, their soundings and their tallies, zoomed so that a 1 m step is plain. The depth labels are clear of the soundings. The five tells can always be read. "Show the gaps" marks that survey's answer "with help".
 - **Your first answer is final,** and only then can you go on. It brings out the fault, its size, its tell, the real seabed and the gaps. "Correct the fault" places the same echoes without it.
 - **A round has eight surveys,** with every answer at least once, and a real valley or ridge of 5 m or more under one that has nothing wrong. No seabed is one of lesson 3's. Round 1 begins with five set surveys, and all others are made up.
 - **Rounds are numbered 1 to 9999,** and a number always gives the same round. Anything else is refused. Until a reload, every round stays as you left it.
