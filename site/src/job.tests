@@ -166,3 +166,78 @@ test "the worst error is looked for in both passes, above the seabed and below i
 
   expect survey.worst_error(sea).is_near(error, 0.01)
 }
+
+type Change = shift(Offset) | move(Spacing) | agree | sign_off | give_up | start_over
+type Move = step(List<Change>) | undo
+
+fn make(edit job: Job, change: Change) {
+  match change {
+    :shift(offset) => job.assume(job.assumed.shifted(offset) else job.site.stale)
+    :move(spacing) => job.space(spacing)
+    :agree => {
+      job.space(240)
+      job.assume(job.site.real_sea().water)
+    }
+    :sign_off => job.sign_off()
+    :give_up => job.give_up()
+    :start_over => job.start_over()
+  }
+}
+
+fn work(job: Job) -> (Profile, Int, Stage) { (job.assumed, job.spacing, job.stage) }
+
+// The model keeps a whole copy of the job for each step, and its own record of what was seen.
+test "undo goes back through the steps, and forgets neither a tick nor a sea" (moves: List<Move>) {
+  var job = Job(sites.all[0]), earlier = List<Job>(), is_seen = false, is_earned = false
+  for move in moves + List.filled(moves.size, Move.undo) {
+    before = copy job
+    match move {
+      :step(changes) => {
+        for change in changes {
+          make(edit job, change)
+          if job.stage == :signed_off and not is_seen { is_earned = true }
+          if job.revealed_sea() is not none { is_seen = true }
+        }
+
+        job.end_step()
+        if work(job) != work(before) or job.is_practice != before.is_practice {
+          earlier.push(before)
+        }
+      }
+      :undo => {
+        job.undo()
+        wanted = earlier.pop() else before
+        expect work(job) == work(wanted)
+        expect job.is_practice == if job.stage == :working { is_seen } else { wanted.is_practice }
+      }
+    }
+
+    expect job.can_undo() == not earlier.is_empty() and job.has_tick == is_earned
+  }
+
+  expect work(job) == work(Job(sites.all[0]))
+}
+
+test "a step that's still under way is the one that's taken back" {
+  var job = Job(sites.all[0])
+  job.space(240)
+  job.end_step()
+  job.space(400)
+  job.undo()
+  expect job.spacing == 240 and job.can_undo()
+}
+
+test "a site keeps its steps, however many" {
+  var job = Job(sites.all[0]), undone = 0
+  for number in 0..100_000 {
+    job.space(if number % 2 == 0 { 240 } else { 400 })
+    job.end_step()
+  }
+
+  while job.can_undo() {
+    job.undo()
+    undone += 1
+  }
+
+  expect undone == 100_000 and job.spacing == 600
+}
