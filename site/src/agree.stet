@@ -26,7 +26,24 @@ live half_width = reach + @current.spacing / 2
 // Until the sea is revealed, the picture shows the water as the ship believes it to be.
 live shown_water = @current.revealed_sea()?.water else @current.assumed
 
+fn end_step() { @jobs[@chosen].end_step() }
+
+// A button's press is a step of its own, even if a slider is being held.
+fn take_step(change: fn(edit Job)) {
+  end_step()
+  change(edit @jobs[@chosen])
+  end_step()
+}
+
+fn choose(number: Int) {
+  end_step()
+  @chosen = number
+}
+
 pub view Agree(on.finish) {
+  // If she left the lesson in the middle of a drag, its release wasn't heard.
+  task end_abandoned_drag { end_step() }
+
   <div class="brief">
     <SitePicker/>
     <h2 id="lesson-title" tabindex="-1">"Make the passes agree"</h2>
@@ -40,6 +57,7 @@ pub view Agree(on.finish) {
           profile={@current.assumed}
           source={:assumed}
           on.change={@jobs[@chosen].assume(value)}
+          on.settle={end_step()}
         />
       }
     </Chart>
@@ -52,9 +70,12 @@ pub view Agree(on.finish) {
       <button
         class="small"
         disabled={@is_locked or @current.assumed == @current.site.stale}
-        on.click={@jobs[@chosen].assume(@current.site.stale)}
+        on.click={take_step(work => work.assume(work.site.stale))}
       >
         "Use the old profile"
+      </button>
+      <button class="small" disabled={not @current.can_undo()} on.click={@jobs[@chosen].undo()}>
+        "Undo"
       </button>
     </div>
     <Verdict overlap={@survey.overlap}/>
@@ -73,7 +94,7 @@ pub view Agree(on.finish) {
 view SitePicker() {
   <div class="segmented sites" role="group" aria-label="Site">
     for number, listed in @jobs key number {
-      <button aria-pressed={number == @chosen} on.click={@chosen = number}>
+      <button aria-pressed={number == @chosen} on.click={choose(number)}>
         {listed.site.name}
         if listed.has_tick { <span class="success">"✓"</span> }
       </button>
@@ -119,7 +140,7 @@ view Picture() {
 const shifts = [-5, -1, 1, 5]
 
 fn shift(change: Int) {
-  if @current.assumed.shifted(change) is some(moved) { @jobs[@chosen].assume(moved) }
+  if @current.assumed.shifted(change) is some(moved) { take_step(work => work.assume(moved)) }
 }
 
 view Shifter() {
@@ -151,28 +172,29 @@ view SpacingSlider() {
       disabled={@is_locked}
       number={@spacing}
       on.slide={@jobs[@chosen].space(value)}
+      on.settle={end_step()}
     />
   </label>
 }
 
 // These replace the button that was pressed, so they give the focus somewhere to go.
 fn sign_off() {
-  @jobs[@chosen].sign_off()
+  take_step(work => work.sign_off())
   Window.focus("debrief")
 }
 
 fn give_up() {
-  @jobs[@chosen].give_up()
+  take_step(work => work.give_up())
   Window.focus("debrief")
 }
 
 fn start_over() {
-  @jobs[@chosen].start_over()
+  take_step(work => work.start_over())
   Window.focus("lesson-title")
 }
 
 fn next_site() {
-  @chosen += 1
+  choose(@chosen + 1)
   Window.focus("lesson-title")
 }
 

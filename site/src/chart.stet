@@ -72,7 +72,7 @@ fn describe(real: Profile?, assumed: Profile) -> Text {
 fn list_speeds(profile: Profile) -> Text { profile.speeds.map(speed => "{speed}").join(", ") }
 
 // Each knot is a slider with no track, so the browser sees to the mouse, fingers and keys.
-pub view Handles(profile: Profile, source: Source, on.change: Profile) {
+pub view Handles(profile: Profile, source: Source, on.change: Profile, on.settle) {
   fn move(knot: Knot, speed: Int) {
     var moved = copy profile
     moved.speeds[knot] = speed
@@ -88,6 +88,7 @@ pub view Handles(profile: Profile, source: Source, on.change: Profile) {
         max={fastest}
         number={speed}
         on.slide={move(knot, value)}
+        on.settle={on.settle()}
       />
       <span class.before={percent_along(speed) > 70} style.left="{percent_along(speed)}%">
         "{speed}"

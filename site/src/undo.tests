@@ -1,0 +1,179 @@
+// Undo in lesson 3, as the trainee sees it.
+import test_tabs { BrowserTab, css, open_blank_tab, role }
+import ./reading { assumed_speeds, open_lesson, soundings }
+
+with test_tabs
+
+const old_profile = [1524, 1522, 1510, 1494, 1482, 1476]
+const agreeing = [1509, 1507, 1495, 1479, 1467, 1461]
+const distance = "Distance between passes"
+
+type Hand = mouse | finger
+
+fn open_for(hand: Hand) -> BrowserTab {
+  tab = open_blank_tab()
+  if hand == :finger {
+    tab.add_touch_screen()
+    tab.resize(390, 700)
+  }
+
+  tab.visit("/")
+  tab.click(role(:tab, "Match two passes"))
+  tab
+}
+
+fn handle(depth: Int) -> Text { "Assumed speed at {depth} m" }
+
+// Where a slider's thumb is when it has this value. A thumb is about 20 pixels wide.
+fn spot(tab: BrowserTab, slider: Str, value: Int) -> (F64, F64) {
+  (least, most) = if slider == distance { (160, 600) } else { (1450, 1550) }
+  box = tab.bounding_box(slider)
+  (10.0 + (box.width - 20.0) * F64(value - least) / F64(most - least), box.height / 2.0)
+}
+
+// Presses a slider at the first of these values, and drags it through the rest without letting go.
+fn hold(tab: BrowserTab, hand: Hand, slider: Str, values: [Int], finger: Int = 1) {
+  for number, value in values {
+    (x, y) = spot(tab, slider, value)
+    if hand == :mouse {
+      tab.point_at(slider, x, y)
+      if number == 0 { tab.pointer_down() }
+    } else if number == 0 {
+      tab.finger_down(slider, x, y, finger: finger)
+    } else {
+      tab.finger_move(slider, x, y, finger: finger)
+    }
+
+    expect tab.value(slider) == "{value}"
+  }
+}
+
+fn drag(tab: BrowserTab, hand: Hand, slider: Str, values: [Int]) {
+  hold(tab, hand, slider, values)
+  if hand == :mouse { tab.pointer_up() } else { tab.finger_up() }
+}
+
+fn reach_agreement(tab: BrowserTab, hand: Hand) {
+  drag(tab, hand, distance, [600, 440, 240])
+  for _ in 0..3 { tab.click("−5") }
+}
+
+fn verdict(tab: BrowserTab) -> Text { tab.texts(css(".verdict h3"))[0] }
+
+fn shares(tab: BrowserTab, width: Int) -> Bool {
+  tab.has_text(css(".verdict"), "They share {width} m of seabed")
+}
+
+test "Undo takes back each press, and then the whole of a drag" {
+  set_time_limit(120s)
+  hand = each(Hand.mouse, Hand.finger)
+  tab = open_for(hand)
+  fresh = tab.screen()
+  expect tab.is_disabled("Undo")
+  reach_agreement(tab, hand)
+  expect assumed_speeds(tab) == agreeing and verdict(tab) == "The passes agree"
+
+  tab.click("Undo")
+  expect assumed_speeds(tab) == [1514, 1512, 1500, 1484, 1472, 1466]
+  expect verdict(tab) == "They disagree by up to 2.63 m" and tab.is_disabled("Sign off the survey")
+  tab.click("Undo")
+  expect verdict(tab) == "They disagree by up to 5.45 m"
+  tab.click("Undo")
+  expect verdict(tab) == "They disagree by up to 8.45 m" and assumed_speeds(tab) == old_profile
+  tab.click("Undo")
+  expect tab.value(distance) == "600" and tab.is_disabled("Undo") and tab.screen() == fresh
+}
+
+test "one Undo takes back a handle's drag, and the soundings are as they were" {
+  set_time_limit(120s)
+  hand = each(Hand.mouse, Hand.finger)
+  tab = open_for(hand)
+  reach_agreement(tab, hand)
+  before = [".left-pass", ".right-pass"].map(side => soundings(tab, ".soundings{side}"))
+  drag(tab, hand, handle(40), [1495, 1510, 1550, 1540])
+  expect verdict(tab) == "They disagree by up to 6.64 m"
+  tab.click("Undo")
+  expect tab.value(handle(40)) == "1495" and verdict(tab) == "The passes agree" and shares(tab, 295)
+  expect [".left-pass", ".right-pass"].map(side => soundings(tab, ".soundings{side}")) == before
+}
+
+test "Undo takes back going to the old profile, and moving the passes apart" {
+  tab = open_for(:mouse)
+  reach_agreement(tab, :mouse)
+  tab.click("Use the old profile")
+  expect verdict(tab) == "They disagree by up to 8.45 m"
+  tab.click("Undo")
+  expect assumed_speeds(tab) == agreeing and verdict(tab) == "The passes agree"
+  drag(tab, :mouse, distance, [240, 320, 400])
+  expect shares(tab, 135)
+  tab.click("Undo")
+  expect tab.value(distance) == "240" and assumed_speeds(tab) == agreeing
+}
+
+test "each key is a step, but a drag back to its start and a scrolling finger aren't" {
+  set_time_limit(120s)
+  tab = open_for(:finger)
+  for _ in 0..2 { tab.press_in(handle(0), "right") }
+  expect tab.value(handle(0)) == "1526"
+  drag(tab, each(Hand.mouse, Hand.finger), handle(20), [1522, 1480, 1522])
+  hold(tab, :finger, handle(60), [1530])
+  tab.finger_move(handle(60), spot(tab, handle(60), 1530).0, -60.0)
+  tab.finger_up()
+
+  tab.click("Undo")
+  expect assumed_speeds(tab) == [1525, 1522, 1510, 1494, 1482, 1476]
+  tab.click("Undo")
+  expect assumed_speeds(tab) == old_profile and tab.is_disabled("Undo")
+}
+
+test "a step that was taken back is gone" {
+  tab = open_lesson("Match two passes")
+  for button in ["−5", "Undo", "+1"] { tab.click(button) }
+  expect tab.value(handle(0)) == "1525"
+  tab.click("Undo")
+  expect tab.value(handle(0)) == "1524" and tab.is_disabled("Undo")
+}
+
+test "each site keeps its own steps, and the other lessons have no Undo" {
+  tab = open_for(:mouse)
+  drag(tab, :mouse, distance, [600, 440, 240])
+  tab.click("−5")
+  tab.click(css(".hint summary"))
+  tab.click("Sand banks")
+  expect tab.is_disabled("Undo")
+  tab.click("+5")
+  for lesson in ["Bend the beams", "Predict the curl", "Spot the fault", "Match two passes"] {
+    tab.click(role(:tab, lesson))
+    expect tab.is_visible("Undo") == (lesson == "Match two passes")
+  }
+
+  tab.click("Cable route")
+  tab.click("Undo")
+  expect assumed_speeds(tab) == old_profile and tab.value(distance) == "240"
+  tab.click("Sand banks")
+  expect assumed_speeds(tab) == [1499, 1495, 1491, 1489, 1487, 1487]
+  tab.click("Undo")
+  expect assumed_speeds(tab) == [1494, 1490, 1486, 1484, 1482, 1482] and tab.is_disabled("Undo")
+  tab.click("Cable route")
+  expect tab.value(distance) == "240" and tab.is_enabled("Undo")
+}
+
+test "two hundred steps are all kept, until a reload" {
+  set_time_limit(120s)
+  tab = open_lesson("Match two passes")
+  for _ in 0..100 {
+    tab.click("+1")
+    tab.click("−1")
+  }
+
+  for number in 0..200 {
+    tab.click("Undo")
+    expect tab.value(handle(0)) == if number % 2 == 0 { "1525" } else { "1524" }
+  }
+
+  expect tab.is_disabled("Undo") and assumed_speeds(tab) == old_profile
+  tab.click("+1")
+  tab.reload()
+  tab.click(role(:tab, "Match two passes"))
+  expect tab.is_disabled("Undo")
+}
