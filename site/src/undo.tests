@@ -177,3 +177,135 @@ test "two hundred steps are all kept, until a reload" {
   tab.click(role(:tab, "Match two passes"))
   expect tab.is_disabled("Undo")
 }
+
+fn ticks(tab: BrowserTab) -> Int { tab.count(css(".sites .success")) }
+
+fn open_agreeing() -> BrowserTab {
+  tab = open_lesson("Match two passes")
+  tab.type(distance, "240")
+  for _ in 0..3 { tab.click("−5") }
+  tab
+}
+
+test "taking back giving up hides the sea, but a sign-off is then practice" {
+  tab = open_agreeing()
+  tab.click("Give up and look")
+  tab.click("+1")
+  tab.click("Undo")
+  expect assumed_speeds(tab) == agreeing and tab.count(css(".seabed")) == 1
+  tab.click("Undo")
+  expect assumed_speeds(tab) == agreeing and tab.count(css(".seabed")) == 0
+
+  // Nor does it help to go back to before she gave up.
+  tab.click("Undo")
+  tab.click("−5")
+  expect tab.texts(css(".practice"))
+    == ["This is practice, because you've seen this sea. It earns no tick."]
+  tab.click("Sign off the survey")
+  expect tab.texts(css(".debrief b")) == ["Signed off."] and ticks(tab) == 0
+}
+
+test "taking back a sign-off unlocks the survey, and its tick stays" {
+  tab = open_agreeing()
+  tab.click("Sign off the survey")
+  tab.click("Undo")
+  expect assumed_speeds(tab) == agreeing and tab.is_enabled(distance)
+  expect tab.count(css(".seabed")) == 0 and tab.is_enabled("Sign off the survey")
+  expect tab.texts(css(".practice"))
+    == ["This is practice, because you've seen this sea. The tick that you earned stays."]
+  for _ in 0..4 { tab.click("Undo") }
+  expect tab.is_disabled("Undo") and ticks(tab) == 1
+}
+
+test "taking back starting over brings back the site just as it had ended" {
+  tab = open_agreeing()
+  if each(false, true) {
+    tab.click("Give up and look")
+    tab.click("Undo")
+  }
+
+  tab.click(each("Sign off the survey", "Give up and look"))
+  ended = tab.screen()
+  tab.click("Next site")
+  expect tab.is_disabled("Undo")
+  tab.click(css(".sites button", showing: "Cable route"))
+  tab.click("Start this site over")
+  tab.click("Undo")
+  expect tab.screen() == ended
+}
+
+test "each repeat of a held key is a step, and a key at the slider's end isn't" {
+  tab = open_lesson("Match two passes")
+  tab.press_in(distance, "right")
+  expect tab.is_disabled("Undo")
+  tab.key_down("left")
+  tab.key_repeat("left")
+  tab.key_up("left")
+  expect tab.value(distance) == "560"
+  tab.click("Undo")
+  expect tab.value(distance) == "580"
+}
+
+test "two drags of one handle are two steps, even if the mouse is let go elsewhere" {
+  tab = open_for(:mouse)
+  hold(tab, :mouse, handle(40), [1510, 1500])
+  tab.point_at(handle(40), spot(tab, handle(40), 1490).0, 200.0)
+  tab.pointer_up()
+  drag(tab, :mouse, handle(40), [1490, 1480, 1470])
+  tab.click("Undo")
+  expect tab.value(handle(40)) == "1490"
+  tab.click("Undo")
+  expect assumed_speeds(tab) == old_profile and tab.is_disabled("Undo")
+}
+
+test "two fingers on two handles make one step, or none if the browser takes over" {
+  set_time_limit(120s)
+  tab = open_for(:finger)
+  tab.click("+1")
+  before = assumed_speeds(tab)
+  hold(tab, :finger, handle(20), [1480])
+  hold(tab, :finger, handle(80), [1540], finger: 2)
+  if each(false, true) {
+    tab.cancel_touch()
+  } else {
+    tab.finger_up()
+    tab.finger_move(handle(80), spot(tab, handle(80), 1500).0, 16.0, finger: 2)
+    tab.finger_up(finger: 2)
+    expect assumed_speeds(tab) == [1525, 1480, 1511, 1495, 1500, 1477]
+    tab.click("Undo")
+  }
+
+  expect assumed_speeds(tab) == before
+  tab.click("Undo")
+  expect assumed_speeds(tab) == old_profile and tab.is_disabled("Undo")
+}
+
+test "a drag that's cut short by leaving is still a step, and so is each one after it" {
+  set_time_limit(120s)
+  (away, back) = each(
+    (role(:tab, "Spot the fault"), role(:tab, "Match two passes")),
+    (role(:button, "Sand banks"), role(:button, "Cable route")),
+  )
+  tab = open_for(:finger)
+  hold(tab, :finger, handle(40), [1510, 1490])
+  tab.press_in(away, "enter")
+  tab.finger_up()
+  tab.press_in(back, "enter")
+  for _ in 0..2 { tab.press_in(handle(40), "right") }
+  for speed in ["1491", "1490", "1510"] {
+    tab.click("Undo")
+    expect tab.value(handle(40)) == speed
+  }
+
+  expect tab.is_disabled("Undo")
+}
+
+test "Undo stays under the pointer as the note about the chart's edge comes and goes" {
+  set_time_limit(120s)
+  tab = open_agreeing()
+  tab.resize(each(320, 390, 700, 1280), 800)
+  tab.type(handle(0), "1550")
+  before = tab.bounding_box("Undo").y - tab.bounding_box(css("main")).y
+  tab.click("Undo")
+  expect tab.bounding_box("Undo").y - tab.bounding_box(css("main")).y == before
+}

@@ -23,7 +23,8 @@
   main .legend { bottom: 0.1rem; gap: 0 0.5rem; font-size: 0.65rem }
   main .depth-mark, main .axis { font-size: 0.65rem }
   main .gap-chart { order: -1; min-height: 5rem }
-  main .shifter { min-height: 5rem }
+  /* This has room for the note, so that Undo, which is below it, stays under the finger. */
+  main .shifter { min-height: 5.75rem }
   main .three-passes .scene { grid-template-rows: 4.6rem 22rem 1.6rem }
   main .heading { --mast: 3.4rem; font-size: 0.65rem }
   main .follower, main .overlaps, main .primer { grid-template-columns: minmax(0, 1fr) }
