@@ -346,3 +346,34 @@ test "before an answer, surveys look alike but for what follows from their sound
   // Those had all five answers, and the comparison does see a seabed once it's shown.
   expect met.size == 5 and looks(tab).1.any(line => line.starts_with("seabed |"))
 }
+
+// A sounding's box has no size, and its dot is drawn round that.
+fn labels_are_clear(tab: BrowserTab) -> Bool {
+  largest_dot_radius = 4.25
+  labels_end = tab.bounding_boxes(css(".depth-mark")).map(label => label.x + label.width).max()
+  soundings_start = tab.bounding_boxes(css(".sounding")).map(dot => dot.x).min()
+  (labels_end, soundings_start) is (some(end), some(start)) and end < start - largest_dot_radius
+}
+
+test "no sounding touches a depth label, before an answer or after it" {
+  set_time_limit(120s)
+  tab = open_survey(5)
+  tab.resize(each(320, 390, 700, 1280), 700)
+  expect tab.is_visible("105 m") and labels_are_clear(tab)
+  tab.click("Profile too slow")
+  expect labels_are_clear(tab)
+  tab.click("Correct the fault")
+  expect labels_are_clear(tab)
+
+  // The labels are beside the picture, so this holds for any survey. They aren't cut off, either.
+  (stage, picture) = (tab.bounding_box(css(".stage")), tab.bounding_box(css(".scene .plot")))
+  for label in tab.bounding_boxes(css(".depth-mark")) {
+    expect stage.x < label.x and label.x + label.width <= picture.x
+  }
+
+  // The picture is narrower for them, but its other labels still don't run together.
+  for row in [".heading", ".scene .axis span"] {
+    boxes = tab.bounding_boxes(css(row))
+    for number in 1..boxes.size { expect not boxes[number - 1].overlaps(boxes[number]) }
+  }
+}

@@ -25,7 +25,13 @@
   main .gap-chart { order: -1; min-height: 5rem }
   /* This has room for the note, so that Undo, which is below it, stays under the finger. */
   main .shifter { min-height: 5.75rem }
-  main .three-passes .scene { grid-template-rows: 4.6rem 22rem 1.6rem }
+  main .three-passes .scene { --margin: 2.25rem; grid-template-rows: 4.6rem 22rem 1.6rem }
   main .heading { --mast: 3.4rem; font-size: 0.65rem }
   main .follower, main .overlaps, main .primer { grid-template-columns: minmax(0, 1fr) }
+}
+
+/* On the narrowest phones, the ships are so close that the outer headings have to lean outward. */
+@media (max-width: 23rem) {
+  main .ship.left-pass + .heading { translate: -62% }
+  main .ship.right-pass + .heading { translate: -38% }
 }

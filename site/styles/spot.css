@@ -8,10 +8,15 @@
 .three-passes .sounding { stroke-width: clamp(2.5px, 0.35vw, 5px) }
 .three-passes .middle-pass .sounding { stroke-width: clamp(5px, 0.6vw, 8.5px) }
 
+/* The depth labels have a margin to themselves, since soundings can come almost to the edge. */
+.three-passes .scene { --margin: 2.75rem }
+.three-passes .scene :is(.plot, .axis) { margin-left: var(--margin) }
+.three-passes .depth-mark { left: calc(-1 * var(--margin)); width: var(--margin); padding-right: 0.2rem; text-align: right; white-space: nowrap }
+
 /* The ships float on a strip that stands for all the water above the picture. */
 .left-out {
   position: absolute;
-  inset: auto 0 100%;
+  inset: auto 0 100% calc(-1 * var(--margin));
   height: 1.1rem;
   border-bottom: 1px dashed #ffffff70;
   background: #094a7a;
