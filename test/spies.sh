@@ -55,6 +55,7 @@ for ending in give_up sign_off; do
   refused "other-route.*$ending" agree '' "task spy { $ending() }"
   refused "other-route.*Job.$ending" agree '' "task spy { @jobs[0].$ending() }"
 done
+refused 'other-route.*Job.undo' agree '' 'task spy { @jobs[0].undo() }'
 refused 'other-route.*Job.new' agree '' 'task spy { @jobs[0] = Job(@current.site) }'
 
 # The job

@@ -74,9 +74,7 @@ pub view Agree(on.finish) {
       >
         "Use the old profile"
       </button>
-      <button class="small" disabled={not @current.can_undo()} on.click={@jobs[@chosen].undo()}>
-        "Undo"
-      </button>
+      <Undo/>
     </div>
     <Verdict overlap={@survey.overlap}/>
     if @current.revealed_sea() is some(sea) {
@@ -89,6 +87,12 @@ pub view Agree(on.finish) {
       <PassTally pass={@survey.right}/>
     </div>
   </div>
+}
+
+view Undo() {
+  <button class="small" disabled={not @current.can_undo()} on.click={@jobs[@chosen].undo()}>
+    "Undo"
+  </button>
 }
 
 view SitePicker() {

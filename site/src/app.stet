@@ -17,6 +17,9 @@ claim never uses job.Job.sign_off except [agree.sign_off]
 claim never uses agree.give_up except [agree.Decision]
 claim never uses agree.sign_off except [agree.Decision]
 
+// Taking back "Start this site over" shows the sea again, so only the Undo button takes steps back.
+claim never uses job.Job.undo except [agree.Undo]
+
 // A new job forgets that its sea was seen, so the page makes each one only as it loads.
 claim never uses job.Job.new except [agree.jobs]
 
