@@ -4,7 +4,7 @@ A web page for survey trainees. It shows how an outdated sound speed profile cur
 
 1. **Bend the beams.** Drag the real or the assumed profile, and watch 61 beams bend and their soundings move. Click a beam or its sounding to follow it, or open the log of them all.
 2. **Predict the curl.** Say how the edges will curl before the soundings are shown. Six waters have stories, and later rounds are made up.
-3. **Match two passes.** The seabed and the real water are hidden. Bring two passes together, adjust the assumed profile until they agree, and sign off to see how near you were.
+3. **Match two passes.** The seabed and the real water are hidden. Bring two passes together, adjust the assumed profile until they agree, and sign off to see how near you were. Any step can be undone.
 4. **Spot the fault.** You're handed the soundings of three passes. Say whether the profile, the tide or the sonar's tilt is wrong, or nothing is.
 
 The handles also work by touch and by the arrow keys, and a finger that scrolls past a slider leaves it as it was.
@@ -30,8 +30,8 @@ It's written in Stet, whose pages are experimental. It has only been tried in Ch
 ### Undo
 
 - **Undo takes back your last step at the chosen site in lesson 3,** and then the one before, to the first. Each site keeps all of its steps until a reload. There's no redo.
-- **A step** is one drag of a slider from press to release, one move of it by a key, or one press of a button that changes the site. That includes signing off, giving up and starting over. Whatever ends up changing nothing isn't a step.
-- **Undo can't make you unsee a sea.** Taking back a sign-off or giving up hides the sea again, but what follows is practice, and a tick that was earned stays. Here the rules above outrank "as it was just before".
+- **A step** is one drag of a slider from press to release, one move of it by a key, or one press of a button that changes the site. That includes signing off, giving up and starting over. Whatever ends up changing nothing isn't a step. Drags by several fingers at once are one step.
+- **Undo can't make you unsee a sea.** Taking back a sign-off or giving up hides the sea again, but what follows is practice, and a tick that was earned stays. Here the rules above outrank putting the site back exactly. Taking back "Start this site over" brings back the site as it had ended.
 
 ### Spot the fault
 
@@ -58,20 +58,29 @@ It's written in Stet, whose pages are experimental. It has only been tried in Ch
 **Agreement is judged only where the passes overlap, without consulting the seabed.**
 - Proved: stations are set every 5 m, as far out as any sounding can be. The passes are compared at just those that both cover, once each, and at every sounding that both cover. A pass covers the ground between the soundings of neighboring beams, and its depth there is on the straight line between them (overlap.stet).
 - Proved: they agree exactly when there are at least 40 such stations, and no gap at one of those stations or soundings is over 0.5 m. Each station stands for a 5 m strip, so that counts as 200 m, though the first and last may be just 195 m apart (overlap.stet).
-- Proved: a survey that's signed off is one whose passes agree. Those passes are at least 160 m apart, and are made of the real sea's echoes, placed with the trainee's profile. A survey that agrees can be signed off unless she has given up, and then can't be adjusted (job.stet).
+- Proved: a survey that's signed off is one whose passes agree. Those passes are at least 160 m apart, and are made of the real sea's echoes, placed with the trainee's profile. A survey that agrees can be signed off unless she has given up, and can't be adjusted while it's signed off (job.stet).
 - Checked by the compiler: the judge is given only the two passes. It can't read a site's sea, ask a job for it, ping a sea or look up a seabed's depth (sites.stet, package.stet). test/spies.sh tries each of those, and expects to be refused.
 - Only tested: that no gap between the soundings is wider than those at them, and the figures that the page prints. Tests also find that at the three sites, passes that agree are within 1.5 m of the real seabed where they overlap. Outside the overlap they can be several meters out, and the page warns of that.
 
 **Lesson 3 hides the real sea until you sign off or give up.**
 - Proved: a job gives out its sea just when it has ended in one of those ways. Until then, its survey depends on the sea only through the beams' launches and echoes (job.stet).
-- Checked by the compiler: the page asks a site for its sea only through the two functions that this proof is about, and only the view with the buttons to sign off and give up can end a job (package.stet, app.stet). test/spies.sh tries other ways. Nothing would stop a new function in sites.stet, where the seas are written, from giving one away, so read changes to it with care.
+- Checked by the compiler: the page asks a site for its sea only through the two functions that this proof is about, and only the view with the buttons to sign off and give up can end a job, though the Undo button can go back to an ending (package.stet, app.stet). test/spies.sh tries other ways. Nothing would stop a new function in sites.stet, where the seas are written, from giving one away, so read changes to it with care.
 - Only tested, at all three sites: what the page draws and says, including that a site's moral waits for a sign-off (hidden.tests).
-- Starting a site over hides its sea again, for practice. The seas are also in the page's script, so this is a lesson and not an exam.
+- Starting a site over, or undoing its ending, hides its sea again, for practice. The seas are also in the page's script, so this is a lesson and not an exam.
 
 **A site has a tick exactly when you signed it off before you first saw its sea.**
-- Proved, of each of a job's methods, including any that's added: the job remembers just whether its sea has been shown, gains a tick just when it's signed off before that, and never loses one (job.stet).
+- Proved, of each of a job's methods, including Undo and any that's added: the job remembers just whether its sea has been shown, gains a tick just when it's signed off before that, and never loses one (job.stet).
 - Checked by the compiler: the page calls `Job.new` only as it loads, so it can't forget that way (app.stet). test/spies.sh tries that. Nothing would stop a new function in job.stet from building a job by hand.
 - Only tested: that each site keeps its own job, and that the page draws the ticks and says when it's practice.
+
+**After Undo, your profile, distance and soundings are what they were before the step.**
+- Proved: whatever a step changed, taking it back restores those three and leaves the earlier steps as they were. Ending a step records it just when something has changed, and Undo is possible just when there's a step (job.stet).
+- Proved: Undo never shows a sea for the first time, gives or takes a tick, or signs off passes that disagree (job.stet).
+- Only tested, with mouse, fingers and keys: where the page ends each step, and that the button is disabled when it should be (undo.tests).
+
+**Undo at one site never changes another.**
+- Checked by the compiler: only the Undo button takes a step back (app.stet). Each job holds its own steps, and Undo is given just one job.
+- Only tested: that it's the chosen site's.
 
 **Following the hint 1 m/s at a time always narrows the widest gap.** It says "faster" or "slower" when a shift of 1 m/s that way is allowed and narrows the widest gap. It adds that the passes smile or frown, unless their edges lean against that advice, which is rare. If neither shift would do, it says to change the profile's shape or go back to the old profile. It doesn't say which handle to move. "Use the old profile" restores the site's stale profile and changes nothing else. It's disabled when that profile is in use, or the survey is signed off.
 - Proved: the shift that the hint picks is allowed and narrows the widest gap, and it picks none only if there's no such shift. So while the passes stay the same distance apart, following it never comes back to a profile (job.stet).
@@ -89,6 +98,7 @@ It's written in Stet, whose pages are experimental. It has only been tried in Ch
 - Proved: correcting a fault places the same sea's echoes with the true profile (fault.stet). Moving soundings for a tide or a tilt neither loses a beam nor brings one back (swath.stet).
 - Only tested, by the owner's cases: what each fault does to the soundings, and the words and figures on the page.
 - Only tested, for all 9999 rounds by slow/every_round.sh and for a sample by the gate: that dealing finishes, that corrected passes agree, that no seabed is lesson 3's, and that the picture spans 35 m of depth at most. That makes 1 m at least 10 pixels. A test records round 4217, so that a change to the rounds is noticed.
+- Only tested, at four widths of screen: that the depth labels are in a margin beside the picture, where no sounding is drawn.
 
 **Nothing hidden reaches you before you answer, except through the soundings and lost beams.**
 - Proved: a survey gives out its sea, its fault and its answer just when it has been answered, and can't be corrected before. Until then, it gives out only soundings and lost beams (puzzle.stet).
@@ -133,4 +143,4 @@ It's all in site/src, with each file's tests beside it. The scripts are in test/
 | fan, drawing, zoom, wording, finding | Lines, colors and words, as plain functions |
 | app, chart, slider, scene, gaps, follow, result, verdict, beam_log, close_up, round_picker, summary, primer | The other views |
 
-It uses Stet's look, tabs and data table. It leaves out extra/zoomable, because the sea has to stay lined up with the chart beside it, and the gap chart already magnifies the overlap. Lesson 4 has to magnify depth alone, and with no work from the trainee. The handles are the browser's own sliders, so extra/gestures isn't needed.
+It uses Stet's look, tabs and data table. It leaves out extra/zoomable, because the sea has to stay lined up with the chart beside it, and the gap chart already magnifies the overlap. Lesson 4 has to magnify depth alone, and with no work from the trainee. The handles are the browser's own sliders, so extra/gestures isn't needed. It leaves out extra/undo, because the proofs have to see every step that's kept, and that keeps them private. It would also restore a whole value, where a job has to remember its tick and that its sea was seen.
