@@ -45,47 +45,50 @@ It's written in Stet, whose pages are experimental. It has only been tried in Ch
 
 ## The rules that it keeps
 
+"Proved" means true for every input. The proofs are about the calculations, and none says what the page draws or which calculation a control asks for. "Checked by the compiler" means that code which breaks the rule won't build. Those checks wouldn't stop a new function in sites.stet, job.stet, puzzle.stet or deal.stet from giving a secret away or forgetting that a sea was seen, so read changes to those files with care.
+
 **Each beam yields exactly one sounding, or is listed as lost.**
 - Proved: every beam is in a pass's list of soundings or its list of lost beams, once, and never in both. A lost beam's reason fits what happened to its traced path (swath.stet, sonar.stet).
-- Proved: a steep beam is never lost, whatever is assumed, if the seabed is under water and no more than 200 m down (swath.stet).
-- Only tested: how the beams are aimed, so that those within 45° of the vertical count as steep, and that the page draws, counts and lists what's in those lists. No site in lesson 3 loses a beam, so the two tallies' counts never differ on the page. Each takes its name from the pass that it counts, and the names are tested.
+- Proved: a beam that's aimed steeply down is never lost, whatever is assumed, if the seabed is under water and no more than 200 m down (swath.stet).
+- Only tested: that every beam within 45° of the vertical is steep enough for that, and that the page draws, counts and lists what's in those lists. No site in lesson 3 loses a beam, so there the two passes' counts are always equal, and only their names are told apart by a test.
 
 **When the profiles match, the soundings lie on the real seabed.**
-- Proved, for any profile and seabed: each echo then gives a sounding that isn't above the seabed, and has open water within a centimeter of it both across and down (swath.stet).
-- Proved: a beam has an echo if any step of its traced path is in the seabed, unless the ship is aground. The echo comes no later than the first such step (sonar.stet). Steps are about 1.5 m apart, so a thinner ridge could be missed.
+- Proved, for any profile and seabed: each echo then gives a sounding that's on the seabed, to within a centimeter both across and down (swath.stet).
+- Proved: a beam whose traced path reaches the seabed has an echo from the first place where it does, unless the ship is aground (sonar.stet). The path is checked about every 1.5 m, so a thinner ridge could be missed.
 - Only tested: that the traced paths are the ones that sound would take, and the seabed's shape. They're compared with the textbook arcs and with sums done by hand. Where the page draws the soundings is only tested too.
 
 **Agreement is judged only where the passes overlap, without consulting the seabed.**
-- Proved: stations are set every 5 m, as far out as any sounding can be. The passes are compared at just those that both cover, once each, and at every sounding that both cover. A pass covers the ground between the soundings of neighboring beams, and its depth there is on the straight line between them (overlap.stet).
+- Proved: the passes are compared only where both cover the ground. They're compared there at fixed places 5 m apart, called stations, and at every sounding. A pass covers the ground between the soundings of neighboring beams, and its depth there is on the straight line between them (overlap.stet).
 - Proved: they agree exactly when there are at least 40 such stations, and no gap at one of those stations or soundings is over 0.5 m. Each station stands for a 5 m strip, so that counts as 200 m, though the first and last may be just 195 m apart (overlap.stet).
-- Proved: a survey that's signed off is one whose passes agree. Those passes are at least 160 m apart, and are made of the real sea's echoes, placed with the trainee's profile. A survey that agrees can be signed off unless she has given up, and can't be adjusted while it's signed off (job.stet).
-- Checked by the compiler: the judge is given only the two passes. It can't read a site's sea, ask a job for it, ping a sea or look up a seabed's depth (sites.stet, package.stet). test/spies.sh tries each of those, and expects to be refused.
+- Proved: a survey that's signed off is one whose passes agree. Those passes are at least 160 m apart, and are made of the real sea's echoes, placed with your profile. A survey that agrees can be signed off unless you have given up, and can't be adjusted while it's signed off (job.stet).
+- Checked by the compiler: the code that judges agreement is given only the two passes. It can't read or ask for a site's sea, sound a sea for itself or look up a seabed's depth (sites.stet, package.stet). test/spies.sh tries each of those, and expects to be refused.
 - Only tested: that no gap between the soundings is wider than those at them, and the figures that the page prints. Tests also find that at the three sites, passes that agree are within 1.5 m of the real seabed where they overlap. Outside the overlap they can be several meters out, and the page warns of that.
 
 **Lesson 3 hides the real sea until you sign off or give up.**
-- Proved: a job gives out its sea just when it has ended in one of those ways. Until then, its survey depends on the sea only through the beams' launches and echoes (job.stet).
-- Checked by the compiler: the page asks a site for its sea only through the two functions that this proof is about, and only the view with the buttons to sign off and give up can end a job, though the Undo button can go back to an ending (package.stet, app.stet). test/spies.sh tries other ways. Nothing would stop a new function in sites.stet, where the seas are written, from giving one away, so read changes to it with care.
+- Proved: a site gives out its sea exactly when you have ended it in one of those ways. Until then, its survey depends on the sea only through how the beams set out and how they echo (job.stet).
+- Checked by the compiler: the page has no other way to get a site's sea. Only the part of the page with the buttons to sign off and give up can end a site, though Undo can go back to an ending (package.stet, app.stet). test/spies.sh tries other ways.
 - Only tested, at all three sites: what the page draws and says, including that a site's moral waits for a sign-off (hidden.tests).
 - Starting a site over, or undoing its ending, hides its sea again, for practice. The seas are also in the page's script, so this is a lesson and not an exam.
 
 **A site has a tick exactly when you signed it off before you first saw its sea.**
-- Proved, of each of a job's methods, including Undo and any that's added: the job remembers just whether its sea has been shown, gains a tick just when it's signed off before that, and never loses one (job.stet).
-- Checked by the compiler: the page calls `Job.new` only as it loads, so it can't forget that way (app.stet). test/spies.sh tries that. Nothing would stop a new function in job.stet from building a job by hand.
-- Only tested: that each site keeps its own job, and that the page draws the ticks and says when it's practice.
+- Proved, whatever you do at a site, including Undo: it remembers whether its sea has been shown, gains a tick exactly when you sign it off before that, and never loses one (job.stet).
+- Checked by the compiler: the page starts a site's record afresh only as it loads, so it can't forget that way (app.stet). test/spies.sh tries that.
+- Only tested: that each site keeps its own record, and that the page draws the ticks and says when it's practice.
 
 **After Undo, your profile, distance and soundings are what they were before the step.**
-- Proved: whatever a step changed, taking it back restores those three and leaves the earlier steps as they were. Ending a step records it just when something has changed, and Undo is possible just when there's a step (job.stet).
+- Proved: taking back a step that was kept restores those three, and leaves the earlier steps as they were. Undo is possible whenever a step has been kept (job.stet).
 - Proved: Undo never shows a sea for the first time, gives or takes a tick, or signs off passes that disagree (job.stet).
+- Only tested: that every change is kept as a step, and what comes back when you undo signing off, giving up or starting over (job.tests, undo.tests).
 - Only tested, with mouse, fingers and keys: where the page ends each step, and that the button is disabled when it should be (undo.tests).
 
 **Undo at one site never changes another.**
-- Checked by the compiler: only the Undo button takes a step back (app.stet). Each job holds its own steps, and Undo is given just one job.
+- Checked by the compiler: only the Undo button takes a step back (app.stet). Each site holds its own steps, and Undo is given just one site.
 - Only tested: that it's the chosen site's.
 
 **Following the hint 1 m/s at a time always narrows the widest gap.** It says "faster" or "slower" when a shift of 1 m/s that way is allowed and narrows the widest gap. It adds that the passes smile or frown, unless their edges lean against that advice, which is rare. If neither shift would do, it says to change the profile's shape or go back to the old profile. It doesn't say which handle to move. "Use the old profile" restores the site's stale profile and changes nothing else. It's disabled when that profile is in use, or the survey is signed off.
 - Proved: the shift that the hint picks is allowed and narrows the widest gap, and it picks none only if there's no such shift. So while the passes stay the same distance apart, following it never comes back to a profile (job.stet).
-- Checked by the compiler: the hint is given only the passes and the assumed profile, and has the same limits as the judge (package.stet).
-- Only tested: that button, the hint's words, and that it leads to agreement from each stale profile at 160, 200 and 240 m. From another profile it may stop short, or narrow the overlap until that's too little to judge.
+- Checked by the compiler: the hint is given only the passes and the assumed profile, and can't reach the sea any more than the code that judges agreement can (package.stet).
+- Only tested: "Use the old profile", the hint's words, and that it leads to agreement from each stale profile at 160, 200 and 240 m. From another profile or distance it may stop short, or narrow the overlap until that's too little to judge.
 
 **A shift never changes the profile's shape.** A shift button is disabled if it would take a handle below 1450 or above 1550, and a note beside the buttons then says why.
 - Proved: a shift moves all six speeds by the same amount, and is refused just when one would leave that range (profile.stet).
@@ -94,7 +97,7 @@ It's written in Stet, whose pages are experimental. It has only been tried in Ch
 **Every survey in lesson 4 is fair, and shows its own answer's tell and no other's.**
 - Checked on every deal: each survey's soundings are judged before it's used, and a made-up one that's unfair is thrown away for another.
 - Proved: that check passes just the surveys that are fair by the owner's figures, and no other can be put to you (tell.stet, puzzle.stet). In a fair survey, no other fault's tell shows at the overlaps' ends by even 0.501 m, and both overlaps agree only if nothing is wrong.
-- Proved: a round that's dealt has eight unanswered surveys, with every answer, and one with nothing wrong has a valley or ridge of 5 m or more that's centered between the outer ships (deal.stet).
+- Proved: a round that's dealt has eight unanswered surveys, with every answer, and one with nothing wrong has a valley or ridge of 5 m or more, whose middle is somewhere between the outer ships (deal.stet). That it's narrow enough to show under the passes is only tested.
 - Proved: correcting a fault places the same sea's echoes with the true profile (fault.stet). Moving soundings for a tide or a tilt neither loses a beam nor brings one back (swath.stet).
 - Only tested, by the owner's cases: what each fault does to the soundings, and the words and figures on the page.
 - Only tested, for all 9999 rounds by slow/every_round.sh and for a sample by the gate: that dealing finishes, that corrected passes agree, that no seabed is lesson 3's, and that the picture spans 35 m of depth at most. That makes 1 m at least 10 pixels. A test records round 4217, so that a change to the rounds is noticed.
@@ -102,19 +105,20 @@ It's written in Stet, whose pages are experimental. It has only been tried in Ch
 
 **Nothing hidden reaches you before you answer, except through the soundings and lost beams.**
 - Proved: a survey gives out its sea, its fault and its answer just when it has been answered, and can't be corrected before. Until then, it gives out only soundings and lost beams (puzzle.stet).
-- Checked by the compiler: no view can read a survey's truth another way, and only the view with the five buttons can answer (package.stet, app.stet). test/spies.sh tries that. Nothing would stop a new function in puzzle.stet or deal.stet from giving one away.
+- Checked by the compiler: the page has no other way to read a survey's truth, and only the part with the five buttons can answer (package.stet, app.stet). test/spies.sh tries that.
 - Only tested: that unanswered surveys look alike but for their soundings and tallies, and that the zoom follows from the soundings alone (spot.tests).
 - Since a round has every answer, its last ones can sometimes be worked out from those before.
 
 **Until a reload, nothing changes an answer that you've given, or its mark of help.**
-- Proved, of each method of a survey and of the course that holds the rounds, including any that's added: an answer and its mark stay, and so does everything about the rounds that you aren't in. An answer is marked just when its gaps were shown first. No survey is skipped, and the summary waits for all eight (puzzle.stet, course.stet).
+- Proved, whatever you do in lesson 4: an answer and its mark stay, and so does everything about the rounds that you aren't in. No survey is skipped, and the summary waits for all eight (puzzle.stet, course.stet).
+- Proved: a survey marks an answer "with help" exactly when it was told to show its gaps first (puzzle.stet). That nothing but your press of "Show the gaps" tells it to is only tested.
 - Proved: the score counts the answers that match their surveys' faults (course.stet).
-- Checked by the compiler: the page calls `Course.new` only as it loads (app.stet).
-- Only tested: that the buttons call those methods, the count of answers with help, the summary's table, and which round numbers are refused.
+- Checked by the compiler: the page starts the rounds afresh only as it loads (app.stet).
+- Only tested: what each button does, that an answer goes to no survey but the one that you're on, the count of answers with help, the summary's table, and which round numbers are refused.
 
-It's also proved that predicting again doesn't change a prediction, and that the quiz moves on only after one (quiz.stet). The rule that the page teaches, that too fast is a smile and too slow a frown, is only tested, as is that the chart's shading gives each question's answer.
+In lesson 2, it's proved that predicting again doesn't change a prediction, and that the next water comes only after one (quiz.stet). The rule that the page teaches, that too fast is a smile and too slow a frown, is only tested, as is that the chart's shading gives each question's answer.
 
-The proofs are about calls that return, and none says what a view draws. Tracing a ray and placing an echo are proved never to panic. Elsewhere, an index or a `require` that the compiler can't prove is checked at run time, as are the sliders' values.
+The proofs say what a calculation gives if it finishes. Tracing a beam and placing an echo are also proved never to stop with an error. Elsewhere, a limit that the compiler can't prove is checked as the page runs, as are the sliders' values.
 
 ## What the brief left open
 
