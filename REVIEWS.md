@@ -31,7 +31,8 @@ Already ruled on, and seen again: Old valley at 360 m, with 1451, 1485, 1476, 14
 
 ### What's called proved
 
-In a scratch copy, I planted three slips. `stet prove` passed with all of them, and the tests caught each, so README.md now calls these only tested:
+In a scratch copy, I planted four slips. `stet prove` passed with all of them, and the tests caught each, so README.md now calls these only tested:
+- No change is ever kept as a step, so there's never anything to undo.
 - Undo's steps forget signing off, giving up and starting over.
 - Every answer in lesson 4 is marked "with help".
 - Made-up valleys and ridges are so wide that the seabed looks flat.
