@@ -36,3 +36,22 @@ In a scratch copy, I planted four slips. `stet prove` passed with all of them, a
 - Undo's steps forget signing off, giving up and starting over.
 - Every answer in lesson 4 is marked "with help".
 - Made-up valleys and ridges are so wide that the seabed looks flat.
+
+## 2027-01-09, second review, at f83917d
+
+**I found no new bug.** The code hasn't changed since the review above, so its two bugs are still open. I looked where it didn't, in the released site in Chromium, with mouse, keys and emulated touch. I had no real phone or screen reader.
+
+These all held:
+- **Lesson 1's figures:** 3,750 followed beams from 250 pairs of random and extreme profiles, against exact arcs. The same beams were lost, and the rest were within 0.07 m and 0.07 ms, as printed. A click on each dot followed its own beam at three pixel densities.
+- **The beam log:** all 61 rows could be scrolled to, in six orders at six widths. A sorted log kept up with changes of water.
+- **Lesson 2:** 606 waters, 600 of them made up, against a separate ray tracer. Every mark, score, curl and count of lost beams was right, and no sounding showed before a prediction.
+- **Lesson 3's hint:** every shift of each old profile at 160 to 460 m, and of 450 altered ones. It never gave up on shifting where some shift would have agreed.
+- **Lesson 4's records:** 2,000 random actions in 42 rounds, against a model of the answers, help, switch, summary and looking again. Round 4217 has the same faults in the browser as in the tests.
+- **The page as a whole:** a held Enter, double presses on the buttons that lead on, moving through lessons 1 and 3 by Tab, leaving and coming back by Back, and serving it from a subfolder. At eight sizes of screen, a second click on "Next site" or "Next: match two passes" never landed on "Give up and look".
+
+### For the owner to decide
+
+- **On a phone, lesson 2 shows its soundings off the screen.** At 390 by 844, scroll down to "Smile" and tap it. The soundings are drawn about 280 pixels above the top of the screen, and "Next water" takes them away for good. It was so for all six waters, at three sizes of phone. She gets the face and the words, but sees the seabed curl only if she thinks to scroll back up. Lesson 4 does go back to its picture. Should lesson 2?
+- **In a light high-contrast theme, the real profile all but vanishes.** With forced colors, the chart turns white and the line stays nearly white. In lesson 2 it has no handles or figures, and she has to predict from it. The left and right passes' dots in lesson 4 are faint too, and the keys to the passes all turn black. Does the page have to work in such a theme?
+- **The released site doesn't open from a disk.** site/dist/index.html says "This page doesn't run from a file. Put it on a web server." A plain file server is enough. If SPEC.md's "with no server" means that trainees can be handed a folder, as on a ship, that isn't met.
+- **In a window about 1000 to 1070 pixels wide, the beam log cuts off its "Outcome" column.** At 1024 by 768, choose Meltwater and open the log. Beam 1's reason takes six lines, and has to be scrolled to sideways. The tally beside the picture gives it in full.
