@@ -1,6 +1,6 @@
 import test_tabs { BrowserTab, css, open_blank_tab, open_tab, role }
 import ./ray { Point }
-import ./reading { open_lesson, set_profile, soundings }
+import ./reading { open_lesson, open_on_phone, set_profile, soundings }
 
 with test_tabs
 
@@ -112,15 +112,6 @@ test "the scales' labels and the ships line up with what's drawn" {
 
   // A depth's label stands on its line.
   expect 56.0 < place_of(tab, css(".depth-mark", text: "60 m"), 590.0).depth < 60.0
-}
-
-fn open_on_phone(lesson: Str) -> BrowserTab {
-  tab = open_blank_tab()
-  tab.add_touch_screen()
-  tab.resize(390, 700)
-  tab.visit("/")
-  tab.click(role(:tab, lesson))
-  tab
 }
 
 // Scrolls the page with a finger that comes down this far along a control.

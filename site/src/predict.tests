@@ -1,6 +1,9 @@
 import test_tabs { BrowserTab, css, role }
 import ./ray { Point }
-import ./reading { corners, mouth_lift, open_lesson, soundings, tip }
+import ./reading {
+  corners, is_on_screen, mouth_lift, open_lesson, open_on_phone, scroll_until, scrolled, soundings,
+  tip,
+}
 
 with test_tabs
 
@@ -144,4 +147,28 @@ test "the legend has \"Lost beam\" just when a beam is drawn in pink dashes" {
   }
 
   expect explained.has("Off the river mouth") and not explained.has("The morning after a gale")
+}
+
+fn shows_whole_curl(tab: BrowserTab, height: Int) -> Bool {
+  is_on_screen(tab, css(".sounding, .shape h3"), height)
+}
+
+test "on a phone, a prediction at the foot of the screen shows each water's whole curl" {
+  set_time_limit(120s)
+  (width, height) = each((390, 844), (390, 700), (320, 568))
+  tab = open_on_phone("Predict the curl", width: width, height: height)
+  for number, curl in ["smiles", "frowns", "smiles", "frowns", "keeps a straight face", "smiles"] {
+    if number > 0 { tab.tap("Next water") }
+    expect is_on_screen(tab, css("#lesson-title"), height) and tab.count(css(".sounding")) == 0
+    scroll_until(tab, "Smile", height)
+    tab.tap("Smile")
+    expect tab.texts(css(".shape h3")) == ["The seabed {curl}"] and shows_whole_curl(tab, height)
+    if number == 0 { expect tab.count(css(".sounding")) == 61 }
+  }
+}
+
+test "on a desktop, a prediction shows the curl without scrolling the page" {
+  tab = open_lesson("Predict the curl")
+  tab.click("Smile")
+  expect tab.is_visible("The seabed smiles") and shows_whole_curl(tab, 800) and scrolled(tab) == 0.0
 }

@@ -1,5 +1,5 @@
 // Helpers for page tests, which read the drawings back.
-import test_tabs { BrowserTab, css, open_tab, role }
+import test_tabs { BrowserTab, css, open_blank_tab, open_tab, role }
 import ./ray { Point }
 
 // The corners of the path that a selector finds, in meters.
@@ -35,6 +35,30 @@ pub fn open_lesson(name: Str) -> BrowserTab {
   tab = open_tab("/")
   tab.click(role(:tab, name))
   tab
+}
+
+pub fn open_on_phone(lesson: Str, width: Int = 390, height: Int = 700) -> BrowserTab {
+  tab = open_blank_tab()
+  tab.add_touch_screen()
+  tab.resize(width, height)
+  tab.visit("/")
+  tab.click(role(:tab, lesson))
+  tab
+}
+
+// How far down the page is scrolled, in pixels.
+pub fn scrolled(tab: BrowserTab) -> F64 { -tab.bounding_box(css("main")).y }
+
+// Scrolls until a control's bottom edge is this far down the screen, or as near as the page allows.
+pub fn scroll_until(tab: BrowserTab, control: Str, bottom: Int) {
+  tab.hover(control)
+  box = tab.bounding_box(control)
+  tab.scroll_by(control, 0.0, box.y + box.height - F64(bottom))
+}
+
+// Whether the whole of every match is on a screen of this height.
+pub fn is_on_screen(tab: BrowserTab, target: Str, height: Int) -> Bool {
+  tab.bounding_boxes(target).all(box => box.y > -0.5 and box.y + box.height < F64(height) + 0.5)
 }
 
 // How far the corners of a face's mouth are raised. A level mouth starts at (-13, 8).
