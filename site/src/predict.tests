@@ -1,4 +1,5 @@
 import test_tabs { BrowserTab, css, role }
+import ./curl { Curl }
 import ./ray { Point }
 import ./reading {
   corners, is_on_screen, mouth_lift, open_lesson, open_on_phone, scroll_until, scrolled, soundings,
@@ -171,4 +172,40 @@ test "on a desktop, a prediction shows the curl without scrolling the page" {
   tab = open_lesson("Predict the curl")
   tab.click("Smile")
   expect tab.is_visible("The seabed smiles") and shows_whole_curl(tab, 800) and scrolled(tab) == 0.0
+}
+
+type ScreenWidth = Int where 320 <= it <= 1100
+type Percent = Int where 0 <= it <= 100
+
+// The top and bottom of the soundings and of the words that name their curl, on the screen. A dot's
+// box has no size, so this allows for the largest radius.
+fn curl_span(tab: BrowserTab) -> (F64, F64) {
+  (dots, words) = (tab.bounding_box(css(".soundings")), tab.bounding_box(css(".shape h3")))
+  (min(dots.y - 3.5, words.y), max(dots.y + dots.height + 3.5, words.y + words.height))
+}
+
+test "on any upright screen, a prediction shows the whole curl, and scrolls only if it has to" (
+  width: ScreenWidth,
+  taller_by: Percent,
+  first_place: Percent,
+  predicted: Curl,
+) {
+  set_time_limit(120s)
+  height = max(568, width) + 6 * taller_by
+  tab = open_on_phone("Predict the curl", width: width, height: height)
+
+  // The last two waters are made up, and the button is somewhere else on the screen for each.
+  for number in 0..8 {
+    if number > 0 { tab.tap(css("#go-on")) }
+    expect is_on_screen(tab, css("#lesson-title"), height) and tab.count(css(".sounding")) == 0
+    place = (first_place + 13 * number) % 101
+    scroll_until(tab, predicted.label, 130 + (height - 130) * place / 100)
+    before = scrolled(tab)
+    tab.tap(predicted.label)
+
+    (top, bottom) = curl_span(tab)
+    moved = scrolled(tab) - before
+    expect top >= 0.0 and bottom <= F64(height)
+    expect moved == 0.0 or top + moved < 0.0 or bottom + moved > F64(height)
+  }
 }
