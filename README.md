@@ -27,6 +27,10 @@ It's written in Stet, whose pages are experimental. It has only been tried in Ch
 - **A click on a yellow dot follows that dot's own beam,** at whatever size it's drawn. Where dots overlap, the nearest on the screen wins. Any other click follows the nearest real beam, even one on the pale ring around the followed dot. This is only tested, at four widths of screen.
 - **The legends of lessons 1 and 2 have "Lost beam"** whenever a beam is drawn in pink dashes, which is when it has no echo.
 
+### Fingers and screens
+
+- **A prediction in lesson 2 brings its whole curl onto the screen,** which is every sounding and the words that name it, on any upright screen from 320 by 568 up. The page doesn't move if they're in view already. On a phone, that lesson has its chart above the sea, so that the sea is next to the words.
+
 ### Undo
 
 - **Undo takes back your last step at the chosen site in lesson 3,** and then the one before, to the first. Each site keeps all of its steps until a reload. There's no redo.
@@ -116,7 +120,7 @@ It's written in Stet, whose pages are experimental. It has only been tried in Ch
 - Checked by the compiler: the page starts the rounds afresh only as it loads (app.stet).
 - Only tested: what each button does, that an answer goes to no survey but the one that you're on, the count of answers with help, the summary's table, and which round numbers are refused.
 
-In lesson 2, it's proved that predicting again doesn't change a prediction, and that the next water comes only after one (quiz.stet). The rule that the page teaches, that too fast is a smile and too slow a frown, is only tested, as is that the chart's shading gives each question's answer.
+In lesson 2, it's proved that predicting again doesn't change a prediction, and that the next water comes only after one (quiz.stet). The rule that the page teaches, that too fast is a smile and too slow a frown, is only tested, as is that the chart's shading gives each question's answer. It's also only tested that no sounding shows before a prediction, and, at twelve sizes of screen, that the whole curl is in view after one (predict.tests).
 
 The proofs say what a calculation gives if it finishes. Tracing a beam and placing an echo are also proved never to stop with an error. Elsewhere, a limit that the compiler can't prove is checked as the page runs, as are the sliders' values.
 

@@ -80,7 +80,8 @@ test "every lesson with a profile fits a phone, with the sea and the chart on on
   tab.resize(360, 700)
   expect not tab.overflows_horizontally(css("html"))
   (sea, chart) = (tab.bounding_box(css(".scene")), tab.bounding_box(css(".chart")))
-  expect not sea.overlaps(chart) and chart.y + chart.height - sea.y < 700.0
+  expect not sea.overlaps(chart)
+  expect max(sea.y + sea.height, chart.y + chart.height) - min(sea.y, chart.y) < 700.0
 }
 
 test "no run of random steps breaks a lesson" {

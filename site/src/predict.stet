@@ -1,5 +1,6 @@
 // The second lesson, in which the soundings stay hidden until the trainee has said how they'll
 // curl.
+import browser
 import ./chart { Chart }
 import ./curl { Curl }
 import ./drawing { reach }
@@ -24,7 +25,7 @@ pub view Predict(on.finish) {
     <h2 id="lesson-title" tabindex="-1">{@question.title}</h2>
     <p>{@question.story}</p>
   </div>
-  <div class="stage">
+  <div class="stage chart-first">
     <Chart real={some(@question.water)} assumed={@question.assumed}></Chart>
     <Picture/>
   </div>
@@ -105,7 +106,28 @@ view Options() {
 fn predict(shape: Curl, click: PointerEvent) {
   if click.click_count > 1 { return }
   @round.predict(shape)
-  Window.focus("go-on")
+  show_curl()
+}
+
+// A dot's box doesn't include its radius, which is at most this many pixels.
+const dot_radius = 3.5
+
+fn is_in_view(selector: Str, margin: F64 = 0.0) -> Bool {
+  box = document.element(selector).get_bounding_client_rect()
+  box.top >= margin and box.bottom + margin <= F64(Window.size().1)
+}
+
+action show_curl() {
+  restart if running
+
+  await next_draw()
+  document.element("#go-on").focus(prevent_scroll: true)
+  if is_in_view(".soundings", margin: dot_radius) and is_in_view(".shape h3") { return }
+
+  // Where they don't all fit, the later ones win.
+  for selector in ["#go-on", ".scene", ".shape"] {
+    document.element(selector).scroll_into_view(block: :nearest)
+  }
 }
 
 fn go_on(click: PointerEvent) {

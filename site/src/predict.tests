@@ -1,4 +1,5 @@
-import test_tabs { BrowserTab, css, role }
+import random
+import test_tabs { BrowserTab, css, role, wait }
 import ./curl { Curl }
 import ./ray { Point }
 import ./reading {
@@ -150,6 +151,13 @@ test "the legend has \"Lost beam\" just when a beam is drawn in pink dashes" {
   expect explained.has("Off the river mouth") and not explained.has("The morning after a gale")
 }
 
+// Without the pauses, two taps that fell on the same spot would be a double tap.
+fn go_on_after_reading(tab: BrowserTab) {
+  wait(1s)
+  tab.tap(css("#go-on"))
+  wait(1s)
+}
+
 fn shows_whole_curl(tab: BrowserTab, height: Int) -> Bool {
   is_on_screen(tab, css(".sounding, .shape h3"), height)
 }
@@ -159,7 +167,7 @@ test "on a phone, a prediction at the foot of the screen shows each water's whol
   (width, height) = each((390, 844), (390, 700), (320, 568))
   tab = open_on_phone("Predict the curl", width: width, height: height)
   for number, curl in ["smiles", "frowns", "smiles", "frowns", "keeps a straight face", "smiles"] {
-    if number > 0 { tab.tap("Next water") }
+    if number > 0 { go_on_after_reading(tab) }
     expect is_on_screen(tab, css("#lesson-title"), height) and tab.count(css(".sounding")) == 0
     scroll_until(tab, "Smile", height)
     tab.tap("Smile")
@@ -174,9 +182,6 @@ test "on a desktop, a prediction shows the curl without scrolling the page" {
   expect tab.is_visible("The seabed smiles") and shows_whole_curl(tab, 800) and scrolled(tab) == 0.0
 }
 
-type ScreenWidth = Int where 320 <= it <= 1100
-type Percent = Int where 0 <= it <= 100
-
 // The top and bottom of the soundings and of the words that name their curl, on the screen. A dot's
 // box has no size, so this allows for the largest radius.
 fn curl_span(tab: BrowserTab) -> (F64, F64) {
@@ -184,22 +189,21 @@ fn curl_span(tab: BrowserTab) -> (F64, F64) {
   (min(dots.y - 3.5, words.y), max(dots.y + dots.height + 3.5, words.y + words.height))
 }
 
-test "on any upright screen, a prediction shows the whole curl, and scrolls only if it has to" (
-  width: ScreenWidth,
-  taller_by: Percent,
-  first_place: Percent,
-  predicted: Curl,
-) {
+test "on any upright screen, a prediction shows the whole curl, and scrolls only if it has to" {
   set_time_limit(120s)
-  height = max(568, width) + 6 * taller_by
-  tab = open_on_phone("Predict the curl", width: width, height: height)
 
-  // The last two waters are made up, and the button is somewhere else on the screen for each.
-  for number in 0..8 {
-    if number > 0 { tab.tap(css("#go-on")) }
+  // The layout changes above 640 and 992 pixels.
+  width = each(320, 390, 640, 641, 992, 993)
+  height = max(568, width) + each(0, 340)
+  tab = open_on_phone("Predict the curl", width: width, height: height)
+  var dice = random.new(width + height)
+
+  // The second six waters are made up.
+  for number in 0..12 {
+    if number > 0 { go_on_after_reading(tab) }
     expect is_on_screen(tab, css("#lesson-title"), height) and tab.count(css(".sounding")) == 0
-    place = (first_place + 13 * number) % 101
-    scroll_until(tab, predicted.label, 130 + (height - 130) * place / 100)
+    predicted = Curl.all[dice.below(3)]
+    scroll_until(tab, predicted.label, 130 + dice.below(height - 129))
     before = scrolled(tab)
     tab.tap(predicted.label)
 

@@ -16,6 +16,8 @@
   main .stage { grid-template-columns: minmax(0, 1fr) }
   main .scene { order: -2; grid-template-rows: 3.1rem 13rem 1.6rem }
   main .chart { grid-template-rows: 3rem 15.5rem 1.6rem; padding-left: 3.4rem; border-top: 1px solid var(--edge) }
+  /* Lesson 2 has nothing to drag, and its soundings have to fit on a screen with the words below. */
+  main .chart-first .chart { order: -3; border-top: none }
   main .chart-title strong { width: auto; margin-right: auto; font-size: inherit }
   main .knot-depth { display: block }
   main .handle input { height: 2rem }
