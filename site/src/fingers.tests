@@ -1,0 +1,96 @@
+// What a touch does to the sliders, when it scrolls the page and when it doesn't.
+import test_tabs { BrowserTab, css }
+import ./reading { assumed_speeds, open_on_phone, scroll_until, scrolled }
+
+with test_tabs
+
+const old_profile = [1524, 1522, 1510, 1494, 1482, 1476]
+
+// A point on the screen, which stays put as the page scrolls.
+data Spot { x: F64, y: F64 }
+
+fn Spot.plus(self, right: F64, down: F64) -> Spot { Spot { x: @x + right, y: @y + down } }
+
+fn along(tab: BrowserTab, slider: Str, share: F64) -> Spot {
+  box = tab.bounding_box(slider)
+  Spot { x: box.x + box.width * share, y: box.y + box.height / 2.0 }
+}
+
+fn put(tab: BrowserTab, finger: Int, spot: Spot) {
+  tab.finger_down(css("main"), spot.x, spot.y + scrolled(tab), finger: finger)
+}
+
+fn slide(tab: BrowserTab, finger: Int, spot: Spot) {
+  tab.finger_move(css("main"), spot.x, spot.y + scrolled(tab), finger: finger)
+}
+
+fn handle(depth: Int) -> Text { "Assumed speed at {depth} m" }
+
+fn open_at_chart() -> BrowserTab {
+  tab = open_on_phone("Match two passes")
+  scroll_until(tab, handle(40), 450)
+  tab
+}
+
+fn is_untouched(tab: BrowserTab) -> Bool {
+  assumed_speeds(tab) == old_profile
+    and List.filled_by(6, knot => tab.value(handle(20 * knot)))
+      == old_profile.map(speed => "{speed}")
+    and tab.is_disabled("Undo")
+}
+
+test "a scroll that sets out at 45° leaves the slider that it began on" {
+  set_time_limit(120s)
+  (lesson, slider, value) = each(
+    ("Match two passes", "Assumed speed at 40 m", "1510"),
+    ("Match two passes", "Distance between passes", "600"),
+    ("Bend the beams", "Real speed at 40 m", "1478"),
+  )
+  tab = open_on_phone(lesson)
+  scroll_until(tab, slider, 450)
+  (before, top, start) = (tab.screen(), scrolled(tab), along(tab, slider, 0.2))
+  right = each(12.0, 2.0)
+  put(tab, 1, start)
+  slide(tab, 1, start.plus(right, -12.0))
+  slide(tab, 1, start.plus(right, -152.0))
+  tab.finger_up()
+  expect scrolled(tab) > top and tab.value(slider) == value and tab.screen() == before
+}
+
+test "a second finger that joins a scroll moves nothing, and the next tap works as usual" {
+  set_time_limit(120s)
+  tab = open_at_chart()
+  (top, beside) = (scrolled(tab), Spot { x: 5.0, y: 500.0 })
+  put(tab, 1, beside)
+  slide(tab, 1, beside.plus(0.0, -50.0))
+  joined = along(tab, handle(40), 0.2)
+  put(tab, 2, joined)
+  slide(tab, 1, beside.plus(0.0, -150.0))
+  slide(tab, 2, joined.plus(0.0, -100.0))
+  for finger in [1, 2] { tab.finger_up(finger: finger) }
+  expect scrolled(tab) > top and is_untouched(tab)
+
+  tab.tap(handle(40))
+  expect assumed_speeds(tab) == [1524, 1522, 1500, 1494, 1482, 1476]
+  tab.click("Undo")
+  expect is_untouched(tab)
+}
+
+test "two fingers on one row are presses, unless the browser cancels the touch" {
+  set_time_limit(120s)
+  tab = open_at_chart()
+  first = along(tab, handle(20), 0.2)
+  put(tab, 1, first)
+  put(tab, 2, first.plus(100.0, 0.0))
+  if each(false, true) {
+    tab.cancel_touch()
+  } else {
+    slide(tab, 1, first.plus(-30.0, 0.0))
+    slide(tab, 2, first.plus(130.0, 0.0))
+    for finger in [1, 2] { tab.finger_up(finger: finger) }
+    expect assumed_speeds(tab)[1] != 1522
+    tab.click("Undo")
+  }
+
+  expect is_untouched(tab)
+}
