@@ -1,6 +1,6 @@
 import test_tabs { BrowserTab, css, open_blank_tab, open_tab, role }
 import ./ray { Point }
-import ./reading { open_lesson, open_on_phone, set_profile, soundings }
+import ./reading { field_names, open_lesson, open_on_phone, set_profile, soundings }
 
 with test_tabs
 
@@ -130,11 +130,6 @@ test "scrolling past the chart with a finger leaves the profile as it was" {
   tab.type("Assumed speed at 40 m", "1488")
   swipe_up_from(tab, "Assumed speed at 40 m", 0.8)
   expect tab.value("Assumed speed at 40 m") == "1488"
-}
-
-// A screen gives each field as <Name: "value">, so this finds sliders that are added later too.
-fn field_names(tab: BrowserTab) -> List<Text> {
-  tab.screen().split('<').list()[1..].map(field => "{field.cut(':').0}")
 }
 
 test "a finger that scrolls from any slider changes nothing" {

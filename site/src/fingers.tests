@@ -1,6 +1,7 @@
 // What a touch does to the sliders, when it scrolls the page and when it doesn't.
+import random
 import test_tabs { BrowserTab, css }
-import ./reading { assumed_speeds, open_on_phone, scroll_until, scrolled }
+import ./reading { assumed_speeds, field_names, open_on_phone, scroll_until, scrolled }
 
 with test_tabs
 
@@ -93,4 +94,73 @@ test "two fingers on one row are presses, unless the browser cancels the touch" 
   }
 
   expect is_untouched(tab)
+}
+
+// Level, upright, at exactly 45°, and just to either side of that.
+const strokes = [(40.0, 0.0), (0.0, 40.0), (12.0, 12.0), (30.0, 30.0), (30.0, 29.0), (29.0, 30.0)]
+
+fn either_sign(edit dice: random.Rng, size: F64) -> F64 {
+  if dice.below(2) == 0 { size } else { -size }
+}
+
+// Fingers come down on these sliders or beside them, move and lift, in any order, until none is
+// left. Returns whether the page scrolled or the browser canceled the touch.
+fn touch_at_random(tab: BrowserTab, edit dice: random.Rng, sliders: [Text]) -> Bool {
+  top = scrolled(tab)
+  var down = List<(Int, Spot)>(), has_scrolled = false
+  for turn in 1..=8 {
+    choice = dice.below(6)
+    if turn == 1 or (choice < 2 and down.size < 3) {
+      on_slider = along(tab, sliders[dice.below(sliders.size)], 0.1 + 0.8 * dice.float())
+      spot = Spot {
+        x: if dice.below(3) == 0 { 5.0 } else { on_slider.x },
+        y: on_slider.y.clamp(1.0, 699.0),
+      }
+
+      put(tab, turn, spot)
+      down.push((turn, spot))
+    } else if choice == 2 and down.size > 1 {
+      tab.finger_up(finger: down.remove(dice.below(down.size)).0)
+    } else {
+      edit moving = down[dice.below(down.size)]
+      (across, up) = strokes[dice.below(strokes.size)]
+      moving.1 = moving.1.plus(either_sign(edit dice, across), either_sign(edit dice, up))
+      slide(tab, moving.0, moving.1)
+    }
+
+    has_scrolled = has_scrolled or scrolled(tab) != top
+  }
+
+  if dice.below(4) == 0 {
+    tab.cancel_touch()
+    return true
+  }
+
+  for finger in down { tab.finger_up(finger: finger.0) }
+  has_scrolled
+}
+
+test "any touch that scrolls or is canceled changes nothing, and any other is one step at most" {
+  set_time_limit(120s)
+  lesson = each("Match two passes", "Bend the beams")
+  var dice = random.new(each(0..4)), spoiled = 0, kept = 0
+  tab = open_on_phone(lesson)
+  sliders = field_names(tab)
+  for _ in 0..12 {
+    scroll_until(tab, sliders[dice.below(sliders.size)], 350)
+    near = sliders.filter(slider => 100.0 < along(tab, slider, 0.5).y < 600.0)
+    before = tab.screen()
+    if touch_at_random(tab, edit dice, near) {
+      spoiled += 1
+      expect tab.screen() == before
+    } else if tab.screen() != before {
+      kept += 1
+      if lesson == "Match two passes" {
+        tab.click("Undo")
+        expect tab.screen() == before
+      }
+    }
+  }
+
+  expect spoiled > 0 and kept > 0
 }

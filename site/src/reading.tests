@@ -31,6 +31,11 @@ pub fn assumed_speeds(tab: BrowserTab) -> List<Int> {
   corners(tab, ".profile.assumed")[..6].map(corner => corner.x.to_int() else panic("not a speed"))
 }
 
+// A screen gives each field as <Name: "value">, so this finds sliders that are added later too.
+pub fn field_names(tab: BrowserTab) -> List<Text> {
+  tab.screen().split('<').list()[1..].map(field => "{field.cut(':').0}")
+}
+
 pub fn open_lesson(name: Str) -> BrowserTab {
   tab = open_tab("/")
   tab.click(role(:tab, name))
