@@ -7,7 +7,7 @@ A web page for survey trainees. It shows how an outdated sound speed profile cur
 3. **Match two passes.** The seabed and the real water are hidden. Bring two passes together, adjust the assumed profile until they agree, and sign off to see how near you were. Any step can be undone.
 4. **Spot the fault.** You're handed the soundings of three passes. Say whether the profile, the tide or the sonar's tilt is wrong, or nothing is.
 
-The handles also work by touch and by the arrow keys, and a finger that scrolls past a slider leaves it as it was.
+The handles also work by touch and by the arrow keys, and a touch that scrolls leaves every slider as it was.
 
 It's written in Stet, whose pages are experimental. It has only been tried in Chromium.
 
@@ -29,12 +29,14 @@ It's written in Stet, whose pages are experimental. It has only been tried in Ch
 
 ### Fingers and screens
 
+- **A touch lasts from the first finger down to the last finger up.** If it scrolls the page, or the browser cancels it, its fingers leave every slider as it was, and make no step. A button that's pressed by a key or the mouse in the middle of a touch keeps what the fingers had done by then, since it acts on that.
+- **Fingers on a handle's row that don't scroll are presses,** so a pinch there moves the handle.
 - **A prediction in lesson 2 brings its whole curl onto the screen,** which is every sounding and the words that name it, on any upright screen from 320 by 568 up. The page doesn't move if they're in view already. On a phone, that lesson has its chart above the sea, so that the sea is next to the words.
 
 ### Undo
 
 - **Undo takes back your last step at the chosen site in lesson 3,** and then the one before, to the first. Each site keeps all of its steps until a reload. There's no redo.
-- **A step** is one drag of a slider from press to release, one move of it by a key, or one press of a button that changes the site. That includes signing off, giving up and starting over. Whatever ends up changing nothing isn't a step. Drags by several fingers at once are one step.
+- **A step** is one drag of a slider from press to release, one move of it by a key, or one press of a button that changes the site. That includes signing off, giving up and starting over. Whatever ends up changing nothing isn't a step. All that one touch does is one step, however many fingers it has.
 - **Undo can't make you unsee a sea.** Taking back a sign-off or giving up hides the sea again, but what follows is practice, and a tick that was earned stays. Here the rules above outrank putting the site back exactly. Taking back "Start this site over" brings back the site as it had ended.
 
 ### Spot the fault
@@ -88,6 +90,9 @@ It's written in Stet, whose pages are experimental. It has only been tried in Ch
 **Undo at one site never changes another.**
 - Checked by the compiler: only the Undo button takes a step back (app.stet). Each site holds its own steps, and Undo is given just one site.
 - Only tested: that it's the chosen site's.
+
+**A finger that scrolls never changes a slider, whatever its direction and however many others are down.**
+- Only tested, with Chromium's emulated touch and no real phone: the owner's cases, and about a hundred random touches of up to three fingers (fingers.tests).
 
 **Following the hint 1 m/s at a time always narrows the widest gap.** It says "faster" or "slower" when a shift of 1 m/s that way is allowed and narrows the widest gap. It adds that the passes smile or frown, unless their edges lean against that advice, which is rare. If neither shift would do, it says to change the profile's shape or go back to the old profile. It doesn't say which handle to move. "Use the old profile" restores the site's stale profile and changes nothing else. It's disabled when that profile is in use, or the survey is signed off.
 - Proved: the shift that the hint picks is allowed and narrows the widest gap, and it picks none only if there's no such shift. So while the passes stay the same distance apart, following it never comes back to a profile (job.stet).

@@ -56,7 +56,7 @@ pub view Agree(on.finish) {
         <Handles
           profile={@current.assumed}
           source={:assumed}
-          on.change={@jobs[@chosen].assume(value)}
+          on.move={@jobs[@chosen].assume(value.applied_to(@current.assumed))}
           on.settle={end_step()}
         />
       }

@@ -1,6 +1,6 @@
 // The chart of sound speed against depth, whose knots can be dragged.
 import ./drawing { deepest, percent_down }
-import ./profile { Knot, Profile, fastest, knot_count, knot_depth, slowest }
+import ./profile { Knot, Profile, Speed, fastest, knot_count, knot_depth, slowest }
 import ./ray { Point }
 import ./slider { Slider }
 
@@ -71,14 +71,16 @@ fn describe(real: Profile?, assumed: Profile) -> Text {
 
 fn list_speeds(profile: Profile) -> Text { profile.speeds.map(speed => "{speed}").join(", ") }
 
-// Each knot is a slider with no track, so the browser sees to the mouse, fingers and keys.
-pub view Handles(profile: Profile, source: Source, on.change: Profile, on.settle) {
-  fn move(knot: Knot, speed: Int) {
-    var moved = copy profile
-    moved.speeds[knot] = speed
-    on.change(moved)
-  }
+// Several handles can move between one drawing and the next, so each tells of its own knot alone.
+pub data Move { knot: Knot, speed: Speed }
 
+pub fn Move.applied_to(self, take profile: Profile) -> Profile {
+  profile.speeds[@knot] = @speed
+  profile
+}
+
+// Each knot is a slider with no track, so the browser sees to the mouse, fingers and keys.
+pub view Handles(profile: Profile, source: Source, on.move: Move, on.settle) {
   for knot in 0..knot_count {
     speed: Int = profile.speeds[knot]
     <div class="handle {source.name}" style.top="{percent_down(F64(knot_depth(knot)))}%">
@@ -87,7 +89,7 @@ pub view Handles(profile: Profile, source: Source, on.change: Profile, on.settle
         min={slowest}
         max={fastest}
         number={speed}
-        on.slide={move(knot, value)}
+        on.slide={on.move(Move { knot, speed: value })}
         on.settle={on.settle()}
       />
       <span class.before={percent_along(speed) > 70} style.left="{percent_along(speed)}%">

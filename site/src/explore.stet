@@ -64,8 +64,16 @@ pub view Explore(on.finish) {
   <div class="stage">
     <Chart real={some(@water)} assumed={@assumed}>
       match @dragged {
-        :real => <Handles profile={@water} source={:real} on.change={@water = value}/>
-        :assumed => <Handles profile={@assumed} source={:assumed} on.change={@assumed = value}/>
+        :real => <Handles
+          profile={@water}
+          source={:real}
+          on.move={@water = value.applied_to(@water)}
+        />
+        :assumed => <Handles
+          profile={@assumed}
+          source={:assumed}
+          on.move={@assumed = value.applied_to(@assumed)}
+        />
       }
     </Chart>
     <Picture/>

@@ -10,7 +10,10 @@ const old_profile = [1524, 1522, 1510, 1494, 1482, 1476]
 // A point on the screen, which stays put as the page scrolls.
 data Spot { x: F64, y: F64 }
 
-fn Spot.plus(self, right: F64, down: F64) -> Spot { Spot { x: @x + right, y: @y + down } }
+// A finger stops at the screen's edge.
+fn Spot.plus(self, right: F64, down: F64) -> Spot {
+  Spot { x: (@x + right).clamp(1.0, 389.0), y: (@y + down).clamp(1.0, 699.0) }
+}
 
 fn along(tab: BrowserTab, slider: Str, share: F64) -> Spot {
   box = tab.bounding_box(slider)
@@ -54,6 +57,7 @@ test "a scroll that sets out at 45° leaves the slider that it began on" {
   put(tab, 1, start)
   slide(tab, 1, start.plus(right, -12.0))
   slide(tab, 1, start.plus(right, -152.0))
+  expect tab.screen() == before
   tab.finger_up()
   expect scrolled(tab) > top and tab.value(slider) == value and tab.screen() == before
 }
@@ -94,6 +98,46 @@ test "two fingers on one row are presses, unless the browser cancels the touch" 
   }
 
   expect is_untouched(tab)
+}
+
+test "a handle that a finger has left goes back if another finger of that touch scrolls" {
+  set_time_limit(120s)
+  tab = open_at_chart()
+  beside = Spot { x: 5.0, y: 500.0 }
+  put(tab, 1, along(tab, handle(40), 0.2))
+  put(tab, 2, beside)
+  tab.finger_up()
+  expect tab.value(handle(40)) == "1468"
+  slide(tab, 2, beside.plus(0.0, -100.0))
+  tab.finger_up(finger: 2)
+  expect is_untouched(tab)
+}
+
+test "after a scroll, each key and button moves the handle that it began on, as a step" {
+  set_time_limit(120s)
+  tab = open_at_chart()
+  tab.click("+1")
+  start = along(tab, handle(40), 0.2)
+  put(tab, 1, start)
+  for spot in [start.plus(12.0, -12.0), start.plus(12.0, -152.0)] { slide(tab, 1, spot) }
+  tab.finger_up()
+  for _ in 0..2 { tab.press_in(handle(40), "right") }
+  tab.click("+5")
+  for speed in ["1518", "1513", "1512", "1511"] {
+    expect tab.value(handle(40)) == speed
+    tab.click("Undo")
+  }
+
+  expect is_untouched(tab)
+}
+
+test "a canceled touch doesn't put one site's speed back at another" {
+  set_time_limit(120s)
+  tab = open_at_chart()
+  put(tab, 1, along(tab, handle(40), 0.2))
+  tab.press_in("Sand banks", "enter")
+  tab.cancel_touch()
+  expect assumed_speeds(tab) == [1494, 1490, 1486, 1484, 1482, 1482] and tab.is_disabled("Undo")
 }
 
 // Level, upright, at exactly 45°, and just to either side of that.

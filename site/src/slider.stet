@@ -1,42 +1,89 @@
-// A slider that a finger can scroll past.
+// A slider that fingers can scroll past. The browser moves one as soon as it's touched, and goes on
+// moving it during a scroll. So this follows each touch of the page, from the first finger down to
+// the last finger up, and puts the numbers back if the browser cancels it, as it does to scroll.
+import browser
+import page
 
-// The fingers that are on any slider.
+// The fingers that are down anywhere on the page, until their touch is canceled.
 var fingers = Set<Int>()
+var is_canceled = false
 
-// The browser moves a slider as soon as it's touched, and cancels the touch if the finger turns out
-// to be scrolling or zooming. This then puts the number back. `on.settle` is called when a drag or
-// a key's move is over, perhaps more than once. Drags by several fingers are over when the last is.
+// What each slider that this touch has moved was at before, by the slider's id.
+var before_touch = Map<Text, Int>()
+
+task follow_touches {
+  // A finger that joins a scroll has no pointer events, so only this tells it from a new touch.
+  document.on_touchstart(event => {
+    if event.touches.size == event.changed_touches.size { @is_canceled = false }
+  }, passive: true)
+
+  // A pen counts as a finger, since it scrolls as one does.
+  document.on_pointerdown(event => {
+    if event.pointer_type != "mouse" { @fingers.add(event.pointer_id) }
+  })
+
+  document.on_pointerup(event => { @fingers.swap_remove(event.pointer_id) })
+  document.on_pointercancel(_ => {
+    @is_canceled = true
+    @fingers.clear()
+  })
+
+  // A button that's pressed by a key or the mouse builds on what the fingers have done, and may
+  // give the sliders other numbers to stand for.
+  document.on_click(_ => @before_touch.clear(), capture: true)
+}
+
+// `on.settle` is called when a touch, a drag or a key's move is over, perhaps more than once.
 pub view Slider(number: Int, on.slide: Int, on.settle, ...input) {
-  var before_press = number
+  var id = page.uuid()
+  var drawn: HTMLInputElement? = none
+  var has_finger = false
 
-  // A slider that was removed from under a finger never heard it lift.
-  task forget_fingers { @fingers.clear() }
+  // A slider that was removed in the middle of a touch never saw it end.
+  task forget_touch { @before_touch.clear() }
 
-  fn press(pointer: PointerEvent) {
-    @before_press = number
-    if pointer.touch { @fingers.add(pointer.id) }
-  }
+  task end_touch {
+    run while @fingers.is_empty() and @before_touch.has(@id)
 
-  fn release(pointer: PointerEvent) {
-    @fingers.swap_remove(pointer.id)
+    if @before_touch.swap_remove(@id) is some(before) and @is_canceled { on.slide(before) }
     settle()
   }
 
+  fn mount(field: HTMLInputElement) {
+    @drawn = field
+
+    // These are passive, since otherwise a slider holds on to fingers that should scroll.
+    field.on_touchstart(_ => @has_finger = true, passive: true)
+    field.on_touchmove(_ => @has_finger = true, passive: true)
+    field.on_touchend(_ => @has_finger = false, passive: true)
+    field.on_touchcancel(_ => @has_finger = false, passive: true)
+
+    // The browser would cancel a mouse's drag too, to drag any text that's selected around it.
+    field.on_dragstart(event => event.prevent_default())
+  }
+
+  fn slide(to: Int) {
+    if @has_finger and @is_canceled {
+      // The browser has already moved the thumb.
+      if @drawn is some(field) { field.value = "{number}" }
+      return
+    }
+
+    if @has_finger and not @before_touch.has(@id) { @before_touch[@id] = number }
+    on.slide(to)
+  }
+
   fn settle() {
-    if @fingers.is_empty() { on.settle() }
+    if @before_touch.is_empty() { on.settle() }
   }
 
   <input
     type="range"
     ...
     value={number}
-    on.input={on.slide(value)}
+    on.input={slide(value)}
     on.change={settle()}
-    on.pointerdown={press(event)}
-    on.pointerup={release(event)}
-    on.pointercancel={
-      on.slide(@before_press)
-      release(event)
-    }
+    on.pointerup={settle()}
+    on.mount={mount(element)}
   />
 }
