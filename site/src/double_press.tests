@@ -1,23 +1,32 @@
 // A double tap or click on a button that leads on.
-import test_tabs { BrowserTab, css, wait }
+import random
+import test_tabs { BrowserTab, css, role, wait }
 import ./reading { assumed_speeds, open_on_phone, scroll_until, scrolled }
 
 with test_tabs
 
 const distance = "Distance between passes"
 
-// Taps a point of the screen, whatever is there.
-fn tap_at(tab: BrowserTab, x: F64, y: F64) {
-  tab.finger_down(css("html"), x, y + scrolled(tab))
-  tab.finger_up()
+type Hand = mouse | finger
+
+// Presses a point of the screen, whatever is there.
+fn press_at(tab: BrowserTab, hand: Hand, x: F64, y: F64) {
+  if hand == :mouse {
+    tab.point_at(css("html"), x, y + scrolled(tab))
+    tab.pointer_down()
+    tab.pointer_up()
+  } else {
+    tab.finger_down(css("html"), x, y + scrolled(tab))
+    tab.finger_up()
+  }
 }
 
 fn double_tap(tab: BrowserTab, button: Str) {
   box = tab.bounding_box(button)
   (x, y) = (box.x + box.width / 2.0, box.y + box.height / 2.0)
-  tap_at(tab, x, y)
+  press_at(tab, :finger, x, y)
   wait(150ms)
-  tap_at(tab, x, y)
+  press_at(tab, :finger, x, y)
 }
 
 test "a double tap on \"Next site\" opens Sand banks untouched, wherever the button was" {
@@ -48,4 +57,72 @@ test "three quick taps on a shift all count" {
   }
 
   expect tab.is_disabled("Undo")
+}
+
+// Presses some part of a button, at some height on the screen, and then again nearby.
+fn check_second_half(tab: BrowserTab, hand: Hand, edit dice: random.Rng, button: Str) {
+  scroll_until(tab, button, 80 + dice.below(740))
+  (before, box) = (tab.screen(), tab.bounding_box(button))
+  (x, y) = (box.x + box.width * (0.2 + 0.6 * dice.float()), box.y + box.height / 2.0)
+  press_at(tab, hand, x, y)
+  (once, top, focused) = (tab.screen(), scrolled(tab), tab.texts(css(":focus")))
+  expect once != before
+
+  wait(Duration.from_ms(dice.below(400)))
+  press_at(tab, hand, x + 40.0 * (dice.float() - 0.5), y + 40.0 * (dice.float() - 0.5))
+  wait(600ms)
+  expect tab.screen() == once and scrolled(tab) == top and tab.texts(css(":focus")) == focused
+}
+
+// A button that leads on, or one that's pressed by a key to get to the next of those.
+type Stop = check(Text) | pass(Text)
+
+fn site(name: Str) -> Text { css(".sites button", showing: name) }
+
+// Every button that leads to another lesson, water, site or survey, or back to a site's top.
+fn tour() -> List<Stop> {
+  var stops: List<Stop> = [:check("Next: predict the curl")]
+  for _ in 0..5 { stops += [:pass("Flat"), :check("Next water")] }
+  stops += [
+    :pass("Flat"),
+    :check("Next: match two passes"),
+    :check(role(:tab, "Predict the curl")),
+    :check("Try another round"),
+    :check(role(:tab, "Match two passes")),
+    :check(site("Sand banks")),
+    :pass("Give up and look"),
+    :check(site("Cable route")),
+    :pass("Give up and look"),
+    :check("Start this site over"),
+    :pass("Give up and look"),
+    :check("Next site"),
+    :check("Next site"),
+    :pass("Give up and look"),
+    :check("Next: spot the fault"),
+  ]
+  for _ in 0..7 { stops += [:pass("Wrong tide"), :check("Next survey")] }
+  stops + [
+    :pass("Wrong tide"),
+    :check("See the summary"),
+    :check("Survey 3"),
+    :check("See the summary"),
+    :check("Next: round 2"),
+  ]
+}
+
+test "the second half of a double press changes nothing, on any button that leads on" {
+  set_time_limit(120s)
+  (hand, width) =
+    each((Hand.finger, 390), (Hand.finger, 700), (Hand.mouse, 390), (Hand.mouse, 1280))
+  tab = open_on_phone("Bend the beams", width: width, height: 844)
+  var dice = random.new(width + Int(hand))
+  for stop in tour() {
+    match stop {
+      :check(button) => check_second_half(tab, hand, edit dice, button)
+      :pass(button) => tab.press_in(button, "enter")
+    }
+  }
+
+  tab.type("Round number", "4217")
+  check_second_half(tab, hand, edit dice, "Open round")
 }
