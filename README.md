@@ -31,6 +31,7 @@ It's written in Stet, whose pages are experimental. It has only been tried in Ch
 
 - **A touch lasts from the first finger down to the last finger up.** If it scrolls the page, or the browser cancels it, its fingers leave every slider as it was, and make no step. A button that's pressed by a key or the mouse in the middle of a touch keeps what the fingers had done by then, since it acts on that.
 - **Fingers on a handle's row that don't scroll are presses,** so a pinch there moves the handle.
+- **The second half of a double tap or click changes nothing,** on any button that leads to another site, water, survey or lesson. A second half is any press that begins within half a second of a tap or click on such a button, and within 50 pixels of it. The same goes for "Start this site over", a prediction and an answer, which can move the page too. Keys aren't affected, and quick presses on a shift or on Undo all count.
 - **A prediction in lesson 2 brings its whole curl onto the screen,** which is every sounding and the words that name it, on any upright screen from 320 by 568 up. The page doesn't move if they're in view already. On a phone, that lesson has its chart above the sea, so that the sea is next to the words.
 
 ### Undo
@@ -94,6 +95,9 @@ It's written in Stet, whose pages are experimental. It has only been tried in Ch
 **A finger that scrolls never changes a slider, whatever its direction and however many others are down.**
 - Only tested, with Chromium's emulated touch and no real phone: the owner's cases, and about a hundred random touches of up to three fingers (fingers.tests).
 
+**A double press on a button that leads on does just what a single press does.**
+- Only tested, by finger and mouse, on each such button (double_press.tests). A new one has to call double_press.stet, and be added to that test.
+
 **Following the hint 1 m/s at a time always narrows the widest gap.** It says "faster" or "slower" when a shift of 1 m/s that way is allowed and narrows the widest gap. It adds that the passes smile or frown, unless their edges lean against that advice, which is rare. If neither shift would do, it says to change the profile's shape or go back to the old profile. It doesn't say which handle to move. "Use the old profile" restores the site's stale profile and changes nothing else. It's disabled when that profile is in use, or the survey is signed off.
 - Proved: the shift that the hint picks is allowed and narrows the widest gap, and it picks none only if there's no such shift. So while the passes stay the same distance apart, following it never comes back to a profile (job.stet).
 - Checked by the compiler: the hint is given only the passes and the assumed profile, and can't reach the sea any more than the code that judges agreement can (package.stet).
@@ -154,6 +158,6 @@ It's all in site/src, with each file's tests beside it. The scripts are in test/
 | puzzle, first_surveys, deal, course | Its hidden answers, its rounds, and the trainee's place in them |
 | explore, predict, agree, spot | The four lessons' state and views |
 | fan, drawing, zoom, wording, finding | Lines, colors and words, as plain functions |
-| app, chart, slider, scene, gaps, follow, result, verdict, beam_log, close_up, round_picker, summary, primer | The other views |
+| app, chart, slider, double_press, scene, gaps, follow, result, verdict, beam_log, close_up, round_picker, summary, primer | The other views |
 
 It uses Stet's look, tabs and data table. It leaves out extra/zoomable, because the sea has to stay lined up with the chart beside it, and the gap chart already magnifies the overlap. Lesson 4 has to magnify depth alone, and with no work from the trainee. The handles are the browser's own sliders, so extra/gestures isn't needed. It leaves out extra/undo, because the proofs have to see every step that's kept, and that keeps them private. It would also restore a whole value, where a job has to remember its tick and that its sea was seen.

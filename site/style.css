@@ -57,6 +57,8 @@ h2, h3, p { margin: 0 }
 /* These only take the focus so that a screen reader goes on from the right place. */
 :is(h2, .debrief, .overlaps):focus { outline: none }
 
+.cover { position: fixed; z-index: 100; aspect-ratio: 1; translate: -50% -50%; border-radius: 50% }
+
 .step {
   display: inline-grid;
   place-items: center;

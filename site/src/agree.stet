@@ -1,5 +1,6 @@
 // The third lesson, in which the sea is hidden, and two passes have to be made to agree.
 import ./chart { Chart, Handles }
+import ./double_press
 import ./drawing { deepest, reach }
 import ./fan
 import ./gaps { GapChart }
@@ -38,6 +39,7 @@ fn take_step(change: fn(edit Job)) {
 fn choose(number: Int) {
   end_step()
   @chosen = number
+  double_press.ignore_second_half()
 }
 
 pub view Agree(on.finish) {
@@ -194,12 +196,12 @@ fn give_up() {
 
 fn start_over() {
   take_step(work => work.start_over())
-  Window.focus("lesson-title")
+  double_press.lead_to_title()
 }
 
 fn next_site() {
   choose(@chosen + 1)
-  Window.focus("lesson-title")
+  double_press.lead_to_title()
 }
 
 view PracticeNote() {

@@ -2,6 +2,7 @@ import site
 import widgets/tabs
 import ./agree { Agree }
 import ./course
+import ./double_press
 import ./explore { Explore }
 import ./job
 import ./predict { Predict }
@@ -48,7 +49,12 @@ var lesson = Lesson.explore
 
 fn go_to(next: Lesson) {
   @lesson = next
-  Window.focus("lesson-title")
+  double_press.lead_to_title()
+}
+
+fn pick(picked: Lesson) {
+  @lesson = picked
+  double_press.ignore_second_half()
 }
 
 view Page() {
@@ -63,7 +69,7 @@ view Page() {
         aria-label="Lessons"
         items={Lesson.all}
         selected={@lesson}
-        on.select={@lesson = value}
+        on.select={pick(value)}
       >
         view label(lesson) {
           <span class="step" aria-hidden="true">"{Int(lesson) + 1}"</span>
@@ -80,5 +86,6 @@ view Page() {
       }
     </tabs.Panel>
     <Primer/>
+    <double_press.Cover/>
   </main>
 }

@@ -59,6 +59,25 @@ test "three quick taps on a shift all count" {
   expect tab.is_disabled("Undo")
 }
 
+test "a second half that's held down past the half second still changes nothing" {
+  set_time_limit(120s)
+  tab = open_on_phone("Match two passes", height: 844)
+  tab.click("Give up and look")
+  scroll_until(tab, "Next site", 844)
+  box = tab.bounding_box("Next site")
+  (x, y) = (box.x + box.width / 2.0, box.y + box.height / 2.0)
+  press_at(tab, :finger, x, y)
+  wait(400ms)
+  tab.finger_down(css("html"), x, y + scrolled(tab))
+  wait(200ms)
+  tab.finger_up()
+  expect tab.value("Assumed speed at 0 m") == "1494" and tab.is_disabled("Undo")
+
+  // Now that the time is up, that very spot is a handle's row again.
+  press_at(tab, :finger, x, y)
+  expect tab.value("Assumed speed at 0 m") == "1450"
+}
+
 // Presses some part of a button, at some height on the screen, and then again nearby.
 fn check_second_half(tab: BrowserTab, hand: Hand, edit dice: random.Rng, button: Str) {
   scroll_until(tab, button, 80 + dice.below(740))
@@ -79,12 +98,12 @@ type Stop = check(Text) | pass(Text)
 
 fn site(name: Str) -> Text { css(".sites button", showing: name) }
 
-// Every button that leads to another lesson, water, site or survey, or back to a site's top.
+// Every button that leads to another lesson, water, site or survey, starts a site over or answers.
 fn tour() -> List<Stop> {
   var stops: List<Stop> = [:check("Next: predict the curl")]
-  for _ in 0..5 { stops += [:pass("Flat"), :check("Next water")] }
+  for _ in 0..5 { stops += [:check("Flat"), :check("Next water")] }
   stops += [
-    :pass("Flat"),
+    :check("Flat"),
     :check("Next: match two passes"),
     :check(role(:tab, "Predict the curl")),
     :check("Try another round"),
@@ -100,9 +119,9 @@ fn tour() -> List<Stop> {
     :pass("Give up and look"),
     :check("Next: spot the fault"),
   ]
-  for _ in 0..7 { stops += [:pass("Wrong tide"), :check("Next survey")] }
+  for _ in 0..7 { stops += [:check("Wrong tide"), :check("Next survey")] }
   stops + [
-    :pass("Wrong tide"),
+    :check("Wrong tide"),
     :check("See the summary"),
     :check("Survey 3"),
     :check("See the summary"),

@@ -1,5 +1,5 @@
 // Until a sign-off or giving up, lesson 3 shows nothing of the real sea but its echoes.
-import test_tabs { BrowserTab, css }
+import test_tabs { BrowserTab, css, wait }
 import ./drawing
 import ./fan
 import ./profile { Profile }
@@ -100,6 +100,7 @@ test "each sea is hidden at every verdict, shown at the end, and hidden again on
   for other in sites.all {
     tab.click(css(".sites button", showing: other.name))
     expect is_hidden(tab, other) == (other.name != site.name)
+    wait(600ms)
   }
 
   tab.click(css(".sites button", showing: site.name))

@@ -3,6 +3,7 @@
 import browser
 import ./chart { Chart }
 import ./curl { Curl }
+import ./double_press
 import ./drawing { reach }
 import ./fan
 import ./questions
@@ -86,7 +87,7 @@ view Options() {
   <h3 id="ask">"The seabed is flat. How will it come out?"</h3>
   <div class="options" role="group" aria-labelledby="ask">
     for shape in Curl.all {
-      <button aria-label={shape.label} on.click={predict(shape, event)}>
+      <button aria-label={shape.label} on.click={predict(shape)}>
         <Face rise={sample_rise(shape)}/>
         {shape.label}
         <small>{edges(shape)}</small>
@@ -102,10 +103,9 @@ view Options() {
   </details>
 }
 
-// The second half of a double click would land on whichever button had just appeared.
-fn predict(shape: Curl, click: PointerEvent) {
-  if click.click_count > 1 { return }
+fn predict(shape: Curl) {
   @round.predict(shape)
+  double_press.ignore_second_half()
   show_curl()
 }
 
@@ -130,15 +130,14 @@ action show_curl() {
   }
 }
 
-fn go_on(click: PointerEvent) {
-  if click.click_count > 1 { return }
+fn go_on() {
   if @round.is_over() {
     @round = Quiz(questions.made_up_round(Random.below(1_000_000)))
   } else {
     @round.advance()
   }
 
-  Window.focus("lesson-title")
+  double_press.lead_to_title()
 }
 
 view Feedback(guess: Guess) {
@@ -155,7 +154,7 @@ view Feedback(guess: Guess) {
   if @round.is_over() {
     <h3>"You got {@round.score()} of {@round.questions.size} right."</h3>
   }
-  <button class="primary" id="go-on" aria-describedby="feedback" on.click={go_on(event)}>
+  <button class="primary" id="go-on" aria-describedby="feedback" on.click={go_on()}>
     if @round.is_over() { "Try another round" } else { "Next water" }
   </button>
 }

@@ -2,6 +2,7 @@
 import ./close_up { CloseUp, Keys, Overlaps }
 import ./course { Course, Position }
 import ./deal { RoundNumber }
+import ./double_press
 import ./fault { Truth }
 import ./finding
 import ./puzzle { Reply }
@@ -78,7 +79,7 @@ view WayOn() {
       "Next: round {@work.next_number()}"
     </button>
   } else {
-    <button class="primary" on.click={go_on(event)}>
+    <button class="primary" on.click={go_on()}>
       if @round.is_over() { "See the summary" } else { "Next survey" }
     </button>
   }
@@ -120,9 +121,7 @@ view Aid() {
   if not @asked.shows_gaps {
     <div class="row">
       <span class="muted" id="cost">"This marks your answer “with help”."</span>
-      <button class="small" aria-describedby="cost" on.click={show_gaps(event)}>
-        "Show the gaps"
-      </button>
+      <button class="small" aria-describedby="cost" on.click={show_gaps()}>"Show the gaps"</button>
     </div>
   } else if @revealed is none {
     <span class="practice">"Your answer will be marked “with help”."</span>
@@ -139,34 +138,30 @@ view Aid() {
   }
 }
 
-// The second half of a double click would land on whichever button had just appeared, and neither
-// an answer nor help can be taken back.
-fn answer(given: Answer, click: PointerEvent) {
-  if click.click_count > 1 { return }
+fn answer(given: Answer) {
   @work.answer(given)
+  double_press.ignore_second_half()
   Window.focus("debrief")
 }
 
-fn show_gaps(click: PointerEvent) {
-  if click.click_count > 1 { return }
+fn show_gaps() {
   @work.show_gaps()
   Window.focus("overlaps")
 }
 
-fn go_on(click: PointerEvent) {
-  if click.click_count > 1 { return }
+fn go_on() {
   @work.go_on()
-  Window.focus("lesson-title")
+  double_press.lead_to_title()
 }
 
 fn open_round(number: RoundNumber) {
   @work.open(number)
-  Window.focus("lesson-title")
+  double_press.lead_to_title()
 }
 
 fn look_again(position: Position) {
   @work.look_again(position)
-  Window.focus("lesson-title")
+  double_press.lead_to_title()
 }
 
 view Options() {
@@ -175,7 +170,7 @@ view Options() {
       <button
         aria-label={option.label}
         aria-describedby="tell-{option.name}"
-        on.click={answer(option, event)}
+        on.click={answer(option)}
       >
         {option.label}
         <small id="tell-{option.name}">{option.tell}</small>

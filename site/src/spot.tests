@@ -1,4 +1,4 @@
-import test_tabs { BrowserTab, css, role }
+import test_tabs { BrowserTab, css, role, wait }
 import ./ray { Point }
 import ./reading { corners, elements, open_lesson, soundings, tip }
 
@@ -189,8 +189,10 @@ fn under_ship(tab: BrowserTab, line: Line) -> (F64, F64) {
   (box.x + box.width / 2.0, box.y + box.height / 2.0)
 }
 
+// Typing takes time, so this isn't the second half of the last press of "Open round".
 fn ask_for_round(tab: BrowserTab, typed: Str) {
   tab.type("Round number", typed)
+  wait(600ms)
   tab.click("Open round")
 }
 
