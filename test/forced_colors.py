@@ -73,6 +73,16 @@ class Tab:
     def box(self, selector):
         return self.run(f"document.querySelector({selector!r}).getBoundingClientRect().toJSON()")
 
+    # The most that any pixel of each picture differs from its usual color, of 255. The stage's rounded
+    # corners are left out.
+    def changes(self, theme):
+        return self.run(f"""[...document.querySelectorAll('.chart, .scene, .gap-chart, .legend')].map(picture => {{
+          const box = picture.getBoundingClientRect()
+          const part = [box.x + 4, box.y + 4, box.width - 8, box.height - 8].map(size => 2 * size)
+          const [usual, forced] = [seen_None, seen_{theme}].map(pen => pen.getImageData(...part).data)
+          return [picture.className, usual.reduce((most, c, i) => Math.max(most, Math.abs(c - forced[i])), 0)]
+        }})""")
+
     # Points on the screen, a pixel or so apart, along the first part of a line.
     def along(self, selector):
         return self.run(f"""[...Array(30).keys()].map(step => {{
@@ -113,7 +123,32 @@ def check_passes(tab, theme):
         assert contrast(ink, sample[0]) >= 3, f"{theme}: the {name} pass's key is faint"
 
 
+# Between them, these draw every kind of line, handle, dot, bar and key.
+TOUR = [
+    "Meltwater", "Assumed", "Predict the curl", "Smile", "Match two passes", "Give up and look",
+    "Spot the fault", "Wrong tide",
+]
+
+
+def check_every_picture(tab):
+    for button in TOUR:
+        tab.press(button)
+        if button == "Match two passes":
+            tab.run("""const slider = document.querySelector('.spacing input')
+              slider.value = 240
+              slider.dispatchEvent(new Event('input', {bubbles: true}))""")
+        tab.look(None)
+        for theme in THEMES:
+            tab.look(theme)
+            changes = tab.changes(theme)
+            assert changes and all(most <= 8 for _, most in changes), f"{theme}, after {button}: {changes}"
+
+
 def check(tab, address):
+    for width in [1280, 390]:
+        tab.open(address, width)
+        check_every_picture(tab)
+
     tab.open(address, 1280)
     for lesson, check_lesson in [("Predict the curl", check_profiles), ("Spot the fault", check_passes)]:
         tab.press(lesson)
