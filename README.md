@@ -33,6 +33,7 @@ It's written in Stet, whose pages are experimental. It has only been tried in Ch
 - **Fingers on a handle's row that don't scroll are presses,** so a pinch there moves the handle.
 - **The second half of a double tap or click changes nothing,** on any button that leads to another site, water, survey or lesson. A second half is any press that begins within half a second of a tap or click on such a button, and within 50 pixels of it. The same goes for "Start this site over", a prediction and an answer, which can move the page too. Keys aren't affected, and quick presses on a shift or on Undo all count.
 - **A prediction in lesson 2 brings its whole curl onto the screen,** which is every sounding and the words that name it, on any upright screen from 320 by 568 up. The page doesn't move if they're in view already. On a phone, that lesson has its chart above the sea, so that the sea is next to the words.
+- **In a high-contrast theme, the pictures and their keys keep their own dark colors,** and the rest of the page takes the theme's.
 
 ### Undo
 
@@ -97,6 +98,9 @@ It's written in Stet, whose pages are experimental. It has only been tried in Ch
 
 **A double press on a button that leads on does just what a single press does.**
 - Only tested, by finger and mouse, on each such button (double_press.tests). A new one has to call double_press.stet, and be added to that test.
+
+**In forced colors, the profiles, handles, soundings, gap bars and keys are as plain as usual.**
+- Only tested, in a light and a dark theme: the pictures' pixels match their usual ones, and lesson 2's lines and lesson 4's dots and keys have a contrast of 3 to 1 or more (test/forced_colors.py, which needs Python 3.10 or later).
 
 **Following the hint 1 m/s at a time always narrows the widest gap.** It says "faster" or "slower" when a shift of 1 m/s that way is allowed and narrows the widest gap. It adds that the passes smile or frown, unless their edges lean against that advice, which is rare. If neither shift would do, it says to change the profile's shape or go back to the old profile. It doesn't say which handle to move. "Use the old profile" restores the site's stale profile and changes nothing else. It's disabled when that profile is in use, or the survey is signed off.
 - Proved: the shift that the hint picks is allowed and narrows the widest gap, and it picks none only if there's no such shift. So while the passes stay the same distance apart, following it never comes back to a profile (job.stet).

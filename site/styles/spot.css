@@ -43,6 +43,11 @@
 
 .under-picture .legend { position: static; justify-content: start }
 
+/* These keys are outside the picture, so they bring its background with them. */
+@media (forced-colors: active) {
+  .under-picture .legend { background: var(--panel); box-shadow: 0 0 0 0.25rem var(--panel) }
+}
+
 .overlaps { display: grid; grid-template-columns: 1fr 1fr; gap: 1px; padding-top: 1px; background: var(--edge) }
 .overlap { display: grid; grid-template-rows: 1fr auto; background: var(--panel) }
 .overlap p { order: -2; padding: 0.4rem 0.75rem; font-size: 0.8rem }

@@ -185,3 +185,9 @@
 .followed path { stroke: var(--ink); stroke-width: 2 }
 .followed .assumed { stroke-dasharray: 5 6 }
 .followed .ring { stroke: var(--assumed); stroke-opacity: 0.35; stroke-width: 20 }
+
+/* Color is what tells the lines and dots apart, so pictures and their keys keep it in any theme. */
+@media (forced-colors: active) {
+  .chart, .scene, .gap-chart, .legend { forced-color-adjust: none }
+  .chart, .scene { background: var(--panel) }
+}
