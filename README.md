@@ -20,10 +20,12 @@ It's written in Stet, whose pages are experimental. It has only been tried in Ch
 ## The owner's rules
 
 - **A sign-off after the sea has been seen is practice.** Only one that's made before that site's sea was first shown earns its tick. "Start this site over" hides the sea again and lets you sign off, and the page says, before and after, that this is practice. A tick that was earned stays.
+- **Giving up doesn't ask first,** and Undo doesn't win back the chance of a tick.
 - **Agreement vouches only for the overlap,** and the page says so with "The passes agree". At Old valley, an odd profile can be signed off with soundings 4.3 m out beyond it.
 - **The overlap is counted in 5 m strips.** So the width that's shown can be up to 5 m out, and a survey with 198.9 m can be signed off.
 - **A press anywhere on a handle's row moves it there.**
 - **A reload starts everything over,** including the ticks. Nothing is saved.
+- **"No server" means that any plain file host will do.** The page needn't open from a disk.
 - **A click on a yellow dot follows that dot's own beam,** at whatever size it's drawn. Where dots overlap, the nearest on the screen wins. Any other click follows the nearest real beam, even one on the pale ring around the followed dot. This is only tested, at four widths of screen.
 - **The legends of lessons 1 and 2 have "Lost beam"** whenever a beam is drawn in pink dashes, which is when it has no echo.
 
