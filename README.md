@@ -166,4 +166,4 @@ It's all in site/src, with each file's tests beside it. The scripts are in test/
 | fan, drawing, zoom, wording, finding | Lines, colors and words, as plain functions |
 | app, chart, slider, double_press, scene, gaps, follow, result, verdict, beam_log, close_up, round_picker, summary, primer | The other views |
 
-It uses Stet's look, tabs and data table. It leaves out extra/zoomable, because the sea has to stay lined up with the chart beside it, and the gap chart already magnifies the overlap. Lesson 4 has to magnify depth alone, and with no work from the trainee. The handles are the browser's own sliders, so extra/gestures isn't needed. It leaves out extra/undo, because the proofs have to see every step that's kept, and that keeps them private. It would also restore a whole value, where a job has to remember its tick and that its sea was seen.
+It uses Stet's look, tabs and data table. It leaves out extra/zoomable, because the sea has to stay lined up with the chart beside it, and the gap chart already magnifies the overlap. Lesson 4 has to magnify depth alone, and with no work from the trainee. The handles are the browser's own sliders, so extra/gestures isn't needed, and it tells of a double tap only as the finger lifts, when a slider has already moved. It leaves out extra/undo, because the proofs have to see every step that's kept, and that keeps them private. It would also restore a whole value, where a job has to remember its tick and that its sea was seen.
