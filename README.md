@@ -151,6 +151,10 @@ The proofs say what a calculation gives if it finishes. Tracing a beam and placi
 - The eighth answer gets its feedback like the others, with a button for the summary. Gaps that have been shown stay shown.
 - Lesson 4 gives its widest gaps to the nearest centimeter, as the owner's cases do. Lesson 3 rounds up, since its gaps can be at the tolerance.
 
+## Known limits
+
+- In a window about 1000 to 1070 pixels wide, the beam log cuts off its "Outcome" column.
+
 ## The code
 
 It's all in site/src, with each file's tests beside it. The scripts are in test/ and slow/.
