@@ -1,7 +1,9 @@
 import test_tabs { BrowserTab, css, role }
+import ./controls { distance, set_profile }
+import ./opening { open_site, reach_agreement }
 import ./profile { Profile }
 import ./ray { Point }
-import ./reading { assumed_speeds, corners, open_lesson, set_profile, soundings, tip }
+import ./reading { assumed_speeds, corners, soundings, ticks, tip, verdict }
 
 with test_tabs
 
@@ -9,33 +11,21 @@ const real_cable_water = [1508, 1502, 1488, 1480, 1477, 1476]
 const overlap_note = "Agreement vouches only for the overlap."
 const edge_note = "A handle is at or near the chart's edge."
 
-fn open_overlapped() -> BrowserTab {
-  tab = open_lesson("Match two passes")
-  tab.type("Distance between passes", "240")
-  tab
-}
-
-fn verdict(tab: BrowserTab) -> Text { tab.texts(css(".verdict h3"))[0] }
-
-fn ticks(tab: BrowserTab) -> List<Bool> {
-  tab.texts(css(".sites button")).map(label => label.contains("✓"))
-}
-
 test "even the true profile isn't judged until the passes overlap enough" {
-  tab = open_lesson("Match two passes")
+  tab = open_site()
   set_profile(tab, "Assumed", real_cable_water)
   expect verdict(tab) == "The passes don't overlap" and tab.count(css(".gap, .shared")) == 0
   expect tab.is_disabled("Sign off the survey")
-  tab.type("Distance between passes", "440")
+  tab.type(distance, "440")
   expect verdict(tab) == "Too little overlap to judge" and tab.is_disabled("Sign off the survey")
-  tab.type("Distance between passes", "240")
+  tab.type(distance, "240")
   expect verdict(tab) == "The passes agree" and tab.is_enabled("Sign off the survey")
   expect tab.count(css(".gap")) > 40 and tab.count(css(".gap.too-wide")) == 0
 }
 
 // These figures are from a separate program, which traced the beams through 5 mm layers.
 test "the soundings, the overlap and the gaps match a reference" {
-  tab = open_overlapped()
+  tab = open_site(spacing: 240)
   expect soundings(tab, ".soundings.left-pass")[60]
     .is_within(0.03, Point { x: 156.5, depth: 93.73 })
   expect soundings(tab, ".soundings.right-pass")[0]
@@ -54,7 +44,7 @@ test "the soundings, the overlap and the gaps match a reference" {
 }
 
 test "the real sea isn't on the page until the trainee gives up" {
-  tab = open_overlapped()
+  tab = open_site(spacing: 240)
   expect tab.count(css(".seabed, .ground, .profile.real")) == 0
   expect tip(tab, ".fan.left-pass .beam:nth-child(61)")
     == soundings(tab, ".soundings.left-pass")[60]
@@ -74,10 +64,10 @@ test "the real sea isn't on the page until the trainee gives up" {
 }
 
 test "doing what the hint says leads to a sign-off at every site" {
-  tab = open_lesson("Match two passes")
+  tab = open_site()
   for site_number in 0..3 {
     if site_number > 0 { tab.click("Next site") }
-    tab.type("Distance between passes", "240")
+    tab.type(distance, "240")
     tab.click(css(".hint summary"))
     for size in [5, 5, 5, 5, 5, 1, 1, 1, 1, 1] {
       if verdict(tab) == "The passes agree" { break }
@@ -91,45 +81,42 @@ test "doing what the hint says leads to a sign-off at every site" {
 }
 
 test "a signed survey is locked until it's started over" {
-  tab = open_overlapped()
+  tab = open_site(spacing: 240)
   set_profile(tab, "Assumed", real_cable_water)
   tab.double_click("Sign off the survey")
   expect tab.texts(css(".debrief b")) == ["Signed off."] and tab.count(css(".handle")) == 0
-  expect tab.is_disabled("Distance between passes") and tab.is_disabled("+5")
+  expect tab.is_disabled(distance) and tab.is_disabled("+5")
   expect not tab.has_text(css(".debrief"), "can't vouch for soundings outside the overlap")
 
   tab.click("Start this site over")
-  expect tab.value("Assumed speed at 0 m") == "1524"
-    and tab.value("Distance between passes") == "600"
+  expect tab.value("Assumed speed at 0 m") == "1524" and tab.value(distance) == "600"
   expect tab.count(css(".seabed")) == 0 and ticks(tab) == [true, false, false]
 }
 
 test "each site keeps its own work" {
-  tab = open_overlapped()
+  tab = open_site(spacing: 240)
   tab.click("−5")
   tab.click("Sand banks")
-  expect tab.value("Assumed speed at 0 m") == "1494"
-    and tab.value("Distance between passes") == "600"
+  expect tab.value("Assumed speed at 0 m") == "1494" and tab.value(distance) == "600"
   tab.click("Give up and look")
   tab.click("Cable route")
-  expect tab.value("Assumed speed at 0 m") == "1519"
-    and tab.value("Distance between passes") == "240"
+  expect tab.value("Assumed speed at 0 m") == "1519" and tab.value(distance) == "240"
   expect tab.count(css(".seabed")) == 0
 }
 
 test "judging starts at 200 m of overlap" {
-  tab = open_lesson("Match two passes")
+  tab = open_site()
 
   // The reference has 310 m of overlap at a distance of 240 m, so these leave about 210 m and 190
   // m.
-  tab.type("Distance between passes", "340")
+  tab.type(distance, "340")
   expect verdict(tab).starts_with("They disagree")
-  tab.type("Distance between passes", "360")
+  tab.type(distance, "360")
   expect verdict(tab) == "Too little overlap to judge"
 }
 
 test "a gap is red just when it reaches outside the green band" {
-  tab = open_overlapped()
+  tab = open_site(spacing: 240)
   expect tab.attribute(css(".tolerance"), "y") == "-0.5"
     and tab.attribute(css(".tolerance"), "height") == "1"
   for number in 1..=62 {
@@ -139,13 +126,13 @@ test "a gap is red just when it reaches outside the green band" {
 }
 
 test "each fan leaves its own ship" {
-  tab = open_overlapped()
+  tab = open_site(spacing: 240)
   expect corners(tab, ".fan.left-pass .beam:first-child")[0] == Point { x: -120.0, depth: 0.0 }
   expect corners(tab, ".fan.right-pass .beam:first-child")[0] == Point { x: 120.0, depth: 0.0 }
 }
 
 test "each pass has its own tally, the left one first" {
-  tab = open_overlapped()
+  tab = open_site(spacing: 240)
   expect tab.texts(css(".tally p, .tally li"))
     == ["Left pass: 61 soundings, 0 lost", "Right pass: 61 soundings, 0 lost"]
   for side in ["left", "right"] { expect tab.count(css(".{side}-pass .sounding")) == 61 }
@@ -154,19 +141,18 @@ test "each pass has its own tally, the left one first" {
 // By a separate program with 5 mm layers, the first overlap is from -53.1 m to 53.9 m. The second
 // is from -145.3 m to 150.7 m, and its widest gap is 0.287 m.
 test "a narrow overlap and an agreeing one are given with their own figures" {
-  tab = open_lesson("Match two passes")
-  tab.type("Distance between passes", "440")
+  tab = open_site(spacing: 440)
   expect tab.texts(css(".spacing b, .verdict p"))
     == ["440 m", "They share 105 m of seabed, and need 200 m. Bring them closer together."]
 
-  tab.type("Distance between passes", "240")
+  tab.type(distance, "240")
   set_profile(tab, "Assumed", [1509, 1503, 1489, 1480, 1477, 1476])
   expect tab.texts(css(".spacing b, .verdict p"))
     == ["240 m", "They share 300 m of seabed, and are never more than 0.29 m apart.", overlap_note]
 }
 
 test "the keys say which pass is which, and which way a gap points" {
-  tab = open_overlapped()
+  tab = open_site(spacing: 240)
   expect tab.texts(css(".key.left-pass")) == ["Left pass"]
     and tab.texts(css(".key.right-pass")) == ["Right pass"]
 
@@ -177,7 +163,7 @@ test "the keys say which pass is which, and which way a gap points" {
 }
 
 test "the gap chart is tall enough for its widest gap" {
-  tab = open_overlapped()
+  tab = open_site(spacing: 240)
   frame = tab.attribute(css(".gap-chart svg"), "viewBox") else panic("the chart has no frame")
   [_, top, _, height] =
     frame.words().list().filter_map(word => word.to_float()) else panic("bad frame")
@@ -185,8 +171,7 @@ test "the gap chart is tall enough for its widest gap" {
 }
 
 test "starting a later site over keeps that site" {
-  tab = open_lesson("Match two passes")
-  tab.click("Old valley")
+  tab = open_site(name: "Old valley")
   tab.click("+5")
   tab.click("Give up and look")
   tab.click("Start this site over")
@@ -198,22 +183,14 @@ test "starting a later site over keeps that site" {
 // By a separate program that follows exact arcs, the gap is 0.495 m at the outermost station, and
 // 0.528 m at a pass's last sounding, which is a little further out.
 test "a gap beyond the outermost station stops a sign-off" {
-  tab = open_lesson("Match two passes")
-  tab.type("Distance between passes", "160")
+  tab = open_site(spacing: 160)
   for shift in ["−5", "−5", "−5", "+1"] { tab.click(shift) }
   expect verdict(tab) == "They disagree by up to 0.53 m" and tab.is_disabled("Sign off the survey")
   expect tab.count(css(".gap-chart .too-wide")) == 1
 }
 
-fn open_site(name: Str, spacing: Int) -> BrowserTab {
-  tab = open_lesson("Match two passes")
-  tab.click(name)
-  tab.type("Distance between passes", "{spacing}")
-  tab
-}
-
 test "shifting toward the chart's edge and back keeps the profile's shape" {
-  tab = open_site("Sand banks", 240)
+  tab = open_site(name: "Sand banks", spacing: 240)
   tab.type("Assumed speed at 0 m", "1548")
   for shift in ["+5", "−5"] {
     if tab.is_enabled(shift) { tab.click(shift) }
@@ -227,7 +204,7 @@ test "a shift button moves all six handles alike, or is disabled just when it ca
   start: Profile,
 ) {
   set_time_limit(120s)
-  tab = open_lesson("Match two passes")
+  tab = open_site()
   set_profile(tab, "Assumed", start.speeds)
   for (button, change) in [("−5", -5), ("+5", 5), ("+1", 1), ("−1", -1)] {
     moved = assumed_speeds(tab).map(speed => speed + change)
@@ -241,7 +218,7 @@ test "a shift button moves all six handles alike, or is disabled just when it ca
 }
 
 test "the note about the chart's edge shows just when a shift is disabled for that" {
-  tab = open_site("Sand banks", 240)
+  tab = open_site(name: "Sand banks", spacing: 240)
   (speed, disabled): (Int, List<Text>) = each(
     (1450, ["−5", "−1"]),
     (1451, ["−5"]),
@@ -258,7 +235,7 @@ test "the note about the chart's edge shows just when a shift is disabled for th
 }
 
 test "the shift buttons stay under the pointer when the note appears" {
-  tab = open_site("Sand banks", 240)
+  tab = open_site(name: "Sand banks", spacing: 240)
   tab.resize(each(360, 700, 1280), 800)
   tab.type("Assumed speed at 0 m", "1545")
   before = tab.bounding_box("+1").y - tab.bounding_box(css(".chart")).y
@@ -279,7 +256,7 @@ fn advice(tab: BrowserTab) -> List<Text> {
 }
 
 test "where no shift is enough, the hint speaks of the shape, and leads there from either side" {
-  tab = open_site("Old valley", 220)
+  tab = open_site(name: "Old valley", spacing: 220)
   set_profile(tab, "Assumed", [1545, 1521, 1510, 1491, 1475, 1486])
   expect verdict(tab) == "They disagree by up to 0.56 m" and advice(tab) == ["shape"]
   tab.click("+1")
@@ -297,7 +274,7 @@ test "from each stale profile, the hint leads to agreement 1 m/s at a time" {
     ("Sand banks", "They're frowning, so try a faster profile.", "+1", 23),
     ("Old valley", "They're frowning, so try a faster profile.", "+1", 21),
   )
-  tab = open_site(site, 160)
+  tab = open_site(name: site, spacing: 160)
   for _ in 0..presses {
     expect verdict(tab).starts_with("They disagree") and hint(tab).ends_with(word)
     expect not tab.is_visible(overlap_note)
@@ -308,7 +285,7 @@ test "from each stale profile, the hint leads to agreement 1 m/s at a time" {
 }
 
 test "the hint speaks of the shape once the shift that would help isn't allowed" {
-  tab = open_site("Sand banks", 240)
+  tab = open_site(name: "Sand banks", spacing: 240)
   tab.type("Assumed speed at 0 m", "1548")
   expect tab.texts(css(".shifter button:disabled")) == ["+5"] and tab.is_visible(edge_note)
   expect advice(tab) == ["faster"]
@@ -325,7 +302,7 @@ test "the hint speaks of the shape once the shift that would help isn't allowed"
 
   tab.click("Use the old profile")
   expect assumed_speeds(tab) == [1494, 1490, 1486, 1484, 1482, 1482]
-  expect tab.is_disabled("Use the old profile") and tab.value("Distance between passes") == "240"
+  expect tab.is_disabled("Use the old profile") and tab.value(distance) == "240"
   expect tab.count(css(".seabed")) == 0
 
   set_profile(tab, "Assumed", [1532, 1528, 1512, 1496, 1488, 1486])
@@ -334,7 +311,7 @@ test "the hint speaks of the shape once the shift that would help isn't allowed"
 }
 
 test "a shift that helps is named even when the edges lean the other way" {
-  tab = open_site("Old valley", 180)
+  tab = open_site(name: "Old valley", spacing: 180)
   set_profile(tab, "Assumed", [1533, 1543, 1493, 1508, 1467, 1461])
   expect verdict(tab) == "They disagree by up to 1.36 m"
   expect hint(tab) == "To narrow the widest gap, try a slower profile."
@@ -343,10 +320,10 @@ test "a shift that helps is named even when the edges lean the other way" {
 }
 
 test "going back to the old profile changes nothing else, even after giving up" {
-  tab = open_site("Cable route", 240)
+  tab = open_site(name: "Cable route", spacing: 240)
   tab.click("−5")
   tab.click("Old valley")
-  tab.type("Distance between passes", "300")
+  tab.type(distance, "300")
   if each(false, true) { tab.click("Give up and look") }
   before = tab.screen()
   tab.click("+1")
@@ -356,32 +333,27 @@ test "going back to the old profile changes nothing else, even after giving up" 
   expect assumed_speeds(tab)[0] == 1519
 }
 
-fn bring_cable_passes_together(tab: BrowserTab) {
-  tab.type("Distance between passes", "240")
-  for _ in 0..3 { tab.click("−5") }
-}
-
 test "a sign-off after giving up is practice, and earns no tick" {
   note = "This is practice, because you've seen this sea. It earns no tick."
-  tab = open_lesson("Match two passes")
+  tab = open_site()
   tab.click("Give up and look")
   tab.click("Start this site over")
-  bring_cable_passes_together(tab)
+  reach_agreement(tab)
   expect tab.texts(css(".practice")) == [note]
   tab.click("Sign off the survey")
   expect tab.texts(css(".debrief b, .debrief .practice")) == ["Signed off.", note]
   expect ticks(tab) == [false, false, false]
 
   tab.click("Next site")
-  tab.type("Distance between passes", "240")
+  tab.type(distance, "240")
   set_profile(tab, "Assumed", [1532, 1528, 1512, 1496, 1488, 1486])
   tab.click("Sign off the survey")
   expect ticks(tab) == [false, true, false] and tab.count(css(".practice")) == 0
 }
 
 test "a tick stays through starting over and giving up, until a reload" {
-  tab = open_lesson("Match two passes")
-  bring_cable_passes_together(tab)
+  tab = open_site()
+  reach_agreement(tab)
   tab.click("Sign off the survey")
   expect ticks(tab) == [true, false, false] and tab.count(css(".practice")) == 0
 
@@ -402,13 +374,13 @@ test "a site has a tick just when it was signed off before its sea was first see
   set_time_limit(120s)
   endings = ["Sign off the survey", "Give up and look"]
   plan = [each(0..2), each(0..2), each(0..2), each(0..2)]
-  tab = open_lesson("Match two passes")
+  tab = open_site()
   var seen = [false; 3], earned = [false; 3]
   for turn, number in [2, 0, 2, 2] {
     site = sites.all[number]
     tab.click(css(".sites button", showing: site.name))
     if tab.is_visible("Start this site over") { tab.click("Start this site over") }
-    tab.type("Distance between passes", "240")
+    tab.type(distance, "240")
     set_profile(tab, "Assumed", site.real_sea().water.speeds)
     expect tab.is_visible(css(".practice")) == seen[number]
 

@@ -1,6 +1,9 @@
-import test_tabs { BrowserTab, css, open_blank_tab, open_tab, role }
+import test_tabs { BrowserTab, css, open_blank_tab, open_tab }
+import ./controls { distance, set_profile }
+import ./gestures { swipe_up_from }
+import ./opening { open_lesson, open_on_phone, open_site }
 import ./ray { Point }
-import ./reading { field_names, open_lesson, open_on_phone, set_profile, soundings }
+import ./reading { field_names, soundings }
 
 with test_tabs
 
@@ -19,14 +22,14 @@ test "each lesson leads to the next" {
 }
 
 test "lesson 3's last site leads on to lesson 4, once it's signed off or given up" {
-  tab = open_lesson("Match two passes")
+  tab = open_site()
   for _ in 0..2 {
     tab.click("Give up and look")
     expect not tab.is_visible("Next: spot the fault")
     tab.click("Next site")
   }
 
-  tab.type("Distance between passes", "240")
+  tab.type(distance, "240")
   set_profile(tab, "Assumed", [1516, 1512, 1504, 1500, 1502, 1504])
   expect not tab.is_visible("Next: spot the fault")
   tab.click(each("Sign off the survey", "Give up and look"))
@@ -102,8 +105,7 @@ fn place_of(tab: BrowserTab, target: Str, half_width: F64) -> Point {
 }
 
 test "the scales' labels and the ships line up with what's drawn" {
-  tab = open_lesson("Match two passes")
-  tab.type("Distance between passes", "400")
+  tab = open_site(spacing: 400)
   first_sounding = soundings(tab, ".soundings.left-pass")[0]
   expect place_of(tab, css(".soundings.left-pass .sounding:first-child"), 590.0)
     .is_within(1.0, first_sounding)
@@ -115,18 +117,8 @@ test "the scales' labels and the ships line up with what's drawn" {
   expect 56.0 < place_of(tab, css(".depth-mark", text: "60 m"), 590.0).depth < 60.0
 }
 
-// Scrolls the page with a finger that comes down this far along a control.
-fn swipe_up_from(tab: BrowserTab, control: Str, share: F64) {
-  box = tab.bounding_box(control)
-  tab.finger_down(control, box.width * share, box.height / 2.0)
-  top = tab.bounding_box(css("main")).y
-  tab.finger_move(control, box.width * share + 2.0, -60.0)
-  tab.finger_up()
-  expect tab.bounding_box(css("main")).y < top
-}
-
 test "scrolling past the chart with a finger leaves the profile as it was" {
-  tab = open_on_phone("Match two passes")
+  tab = open_site(hand: :finger)
   tab.type("Assumed speed at 40 m", "1488")
   swipe_up_from(tab, "Assumed speed at 40 m", 0.8)
   expect tab.value("Assumed speed at 40 m") == "1488"

@@ -1,5 +1,5 @@
 import test_tabs { BrowserTab, css, open_tab }
-import ./reading { set_profile }
+import ./controls { set_profiles }
 
 with test_tabs
 
@@ -11,9 +11,7 @@ fn first_rows(tab: BrowserTab, count: Int) -> List<Text> {
 test "the log gives each beam's echo and sounding, and follows the profiles" {
   tab = open_tab("/")
   tab.click("Show the log of all 61 beams")
-  set_profile(tab, "Real", [1500; 6])
-  tab.click("Assumed")
-  set_profile(tab, "Assumed", [1530; 6])
+  set_profiles(tab, [1500; 6], [1530; 6])
   expect first_rows(tab, 1) == ["1 | −71.6 | 421.6 | −312.1 | 81.4 | Sounding"]
 
   // The deepest sounding is the one under the ship.

@@ -1,39 +1,24 @@
 // A double tap or click on a button that leads on.
 import random
 import test_tabs { BrowserTab, css, role, wait }
-import ./reading { assumed_speeds, open_on_phone, scroll_until, scrolled }
+import ./controls { distance }
+import ./gestures { Hand, along, lift, press_at, put, scroll_until }
+import ./opening { open_on_phone, open_site, reach_agreement }
+import ./reading { assumed_speeds, scrolled }
 
 with test_tabs
 
-const distance = "Distance between passes"
-
-type Hand = mouse | finger
-
-// Presses a point of the screen, whatever is there.
-fn press_at(tab: BrowserTab, hand: Hand, x: F64, y: F64) {
-  if hand == :mouse {
-    tab.point_at(css("html"), x, y + scrolled(tab))
-    tab.pointer_down()
-    tab.pointer_up()
-  } else {
-    tab.finger_down(css("html"), x, y + scrolled(tab))
-    tab.finger_up()
-  }
-}
-
 fn double_tap(tab: BrowserTab, button: Str) {
-  box = tab.bounding_box(button)
-  (x, y) = (box.x + box.width / 2.0, box.y + box.height / 2.0)
-  press_at(tab, :finger, x, y)
+  middle = along(tab, button, 0.5)
+  press_at(tab, :finger, middle)
   wait(150ms)
-  press_at(tab, :finger, x, y)
+  press_at(tab, :finger, middle)
 }
 
 test "a double tap on \"Next site\" opens Sand banks untouched, wherever the button was" {
   set_time_limit(120s)
   tab = open_on_phone("Match two passes", height: 844)
-  tab.type(distance, "240")
-  for _ in 0..3 { tab.click("−5") }
+  reach_agreement(tab)
   tab.click("Sign off the survey")
   wait(1s)
   scroll_until(tab, "Next site", each(844, 700, 560, 440, 400, 360, 200))
@@ -49,7 +34,7 @@ test "a double tap on \"Next site\" opens Sand banks untouched, wherever the but
 }
 
 test "three quick taps on a shift all count" {
-  tab = open_on_phone("Match two passes")
+  tab = open_site(hand: :finger)
   for _ in 0..3 { tab.tap("−5") }
   for speed in [1509, 1514, 1519] {
     expect assumed_speeds(tab)[0] == speed
@@ -64,31 +49,29 @@ test "a second half that's held down past the half second still changes nothing"
   tab = open_on_phone("Match two passes", height: 844)
   tab.click("Give up and look")
   scroll_until(tab, "Next site", 844)
-  box = tab.bounding_box("Next site")
-  (x, y) = (box.x + box.width / 2.0, box.y + box.height / 2.0)
-  press_at(tab, :finger, x, y)
+  middle = along(tab, "Next site", 0.5)
+  press_at(tab, :finger, middle)
   wait(400ms)
-  tab.finger_down(css("html"), x, y + scrolled(tab))
+  put(tab, :finger, middle)
   wait(200ms)
-  tab.finger_up()
+  lift(tab, :finger)
   expect tab.value("Assumed speed at 0 m") == "1494" and tab.is_disabled("Undo")
 
   // Now that the time is up, that very spot is a handle's row again.
-  press_at(tab, :finger, x, y)
+  press_at(tab, :finger, middle)
   expect tab.value("Assumed speed at 0 m") == "1450"
 }
 
 // Presses some part of a button, at some height on the screen, and then again nearby.
 fn check_second_half(tab: BrowserTab, hand: Hand, edit dice: random.Rng, button: Str) {
   scroll_until(tab, button, 80 + dice.below(740))
-  (before, box) = (tab.screen(), tab.bounding_box(button))
-  (x, y) = (box.x + box.width * (0.2 + 0.6 * dice.float()), box.y + box.height / 2.0)
-  press_at(tab, hand, x, y)
+  (before, first) = (tab.screen(), along(tab, button, 0.2 + 0.6 * dice.float()))
+  press_at(tab, hand, first)
   (once, top, focused) = (tab.screen(), scrolled(tab), tab.texts(css(":focus")))
   expect once != before
 
   wait(Duration.from_ms(dice.below(400)))
-  press_at(tab, hand, x + 40.0 * (dice.float() - 0.5), y + 40.0 * (dice.float() - 0.5))
+  press_at(tab, hand, first.plus(40.0 * (dice.float() - 0.5), 40.0 * (dice.float() - 0.5)))
   wait(600ms)
   expect tab.screen() == once and scrolled(tab) == top and tab.texts(css(":focus")) == focused
 }

@@ -1,6 +1,8 @@
 import test_tabs { css, open_tab }
+import ./controls { set_profile, set_profiles }
+import ./opening { open_with }
 import ./ray { Point }
-import ./reading { corners, mouth_lift, set_profile, soundings, tip }
+import ./reading { corners, mouth_lift, soundings, tip }
 
 with test_tabs
 
@@ -31,10 +33,7 @@ test "dragging the real profile onto the assumed one lays the soundings on the s
 }
 
 test "a profile that's too fast makes a smile, by as much as the page says" {
-  tab = open_tab("/")
-  set_profile(tab, "Real", [1500; 6])
-  tab.click("Assumed")
-  set_profile(tab, "Assumed", [1530; 6])
+  tab = open_with([1500; 6], [1530; 6])
 
   // The sines and ranges are 2% too large. swath.tests works these out.
   drawn = soundings(tab)
@@ -46,10 +45,7 @@ test "a profile that's too fast makes a smile, by as much as the page says" {
 }
 
 test "a profile that's too slow makes a frown" {
-  tab = open_tab("/")
-  set_profile(tab, "Real", [1500; 6])
-  tab.click("Assumed")
-  set_profile(tab, "Assumed", [1470; 6])
+  tab = open_with([1500; 6], [1470; 6])
 
   // The middle is at 98 m. The edge's sine is 0.92971 and its range 309.90 m, so it's at 114.14 m.
   expect tab.texts(css(".shape h3, .shape p"))
@@ -119,9 +115,7 @@ test "the legend has \"Lost beam\" just when a beam is drawn in pink dashes" {
   expect tab.count(css(".beam.lost")) == 0 and not tab.has_text(css(".legend"), "Lost beam")
 
   // Beams whose echoes can't be placed are listed as lost, but they're drawn like any other.
-  set_profile(tab, "Real", [1450; 6])
-  tab.click("Assumed")
-  set_profile(tab, "Assumed", [1550; 6])
+  set_profiles(tab, [1450; 6], [1550; 6])
   expect tab.texts(css(".some-lost")) == ["8 lost"]
   expect tab.count(css(".beam.lost")) == 0 and not tab.has_text(css(".legend"), "Lost beam")
 }

@@ -1,17 +1,10 @@
 import test_tabs { BrowserTab, css, open_blank_tab, open_tab, wait }
 import ./fan
-import ./reading { set_profile, soundings, tip }
+import ./opening { open_with }
+import ./reading { soundings, tip }
 import ./waters { Season }
 
 with test_tabs
-
-fn open_with(real: [Int], assumed: [Int]) -> BrowserTab {
-  tab = open_tab("/")
-  set_profile(tab, "Real", real)
-  tab.click("Assumed")
-  set_profile(tab, "Assumed", assumed)
-  tab
-}
 
 fn story(tab: BrowserTab) -> Text { tab.texts(css(".follower p"))[0] }
 
@@ -69,10 +62,10 @@ test "a click on a dot follows its own beam, though another beam's line runs und
 }
 
 // A place in the picture, in pixels from its top left corner.
-data Pixel { x: F64, y: F64 }
+data InPicture { x: F64, y: F64 }
 
-fn beam_followed_from(tab: BrowserTab, pixel: Pixel) -> Int {
-  tab.point_at(css(".pickable"), pixel.x, pixel.y)
+fn beam_followed_from(tab: BrowserTab, at: InPicture) -> Int {
+  tab.point_at(css(".pickable"), at.x, at.y)
   tab.pointer_down()
   tab.pointer_up()
   (tab.value("Follow one beam").to_int() else panic("not a beam's number")) - 1
@@ -89,14 +82,18 @@ test "any click on a dot follows the nearest dot, and one just off the dots the 
   tab.click(season.label)
   plot = tab.bounding_box(css(".pickable"))
   (across, down) = (plot.width / 780.0, plot.height / 160.0)
-  dots = soundings(tab).map(dot => Pixel { x: (dot.x + 390.0) * across, y: dot.depth * down })
+  dots = soundings(tab).map(dot => InPicture { x: (dot.x + 390.0) * across, y: dot.depth * down })
   tracks = fan.tracks(sonar.ping(sonar.Sea { water: season.water }, 0), season.water)
 
   for number in [0, 1, 12, dots.size / 2, dots.size - 6, dots.size - 1] {
     dot = dots[number]
     for eighth in 0..8 {
       turn = (45.0 * F64(eighth)).to_radians()
-      rim = Pixel { x: dot.x + 0.95 * radius * turn.cos(), y: dot.y + 0.95 * radius * turn.sin() }
+      rim = InPicture {
+        x: dot.x + 0.95 * radius * turn.cos(),
+        y: dot.y + 0.95 * radius * turn.sin(),
+      }
+
       distances = dots.map(other => (other.x - rim.x).hypot(other.y - rim.y))
       nearest = distances.find_where(distance => distance == distances.min()) else panic("no dots")
       expect beam_followed_from(tab, rim) == first_beam + nearest
@@ -104,7 +101,7 @@ test "any click on a dot follows the nearest dot, and one just off the dots the 
 
     // The browser gives a click's place in whole pixels of the window, so these are on such pixels.
     for side in [-1.0, 1.0] {
-      off = Pixel {
+      off = InPicture {
         x: (plot.x + dot.x).round() - plot.x + 0.001,
         y: (plot.y + dot.y + side * (radius + 2.0)).round() - plot.y + 0.001,
       }

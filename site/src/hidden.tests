@@ -1,23 +1,17 @@
 // Until a sign-off or giving up, lesson 3 shows nothing of the real sea but its echoes.
 import test_tabs { BrowserTab, css, wait }
+import ./controls { distance, set_profile }
 import ./drawing
 import ./fan
+import ./opening { open_site }
 import ./profile { Profile }
-import ./reading { corners, elements, open_lesson, set_profile }
+import ./reading { corners, elements }
 import ./sites { Site }
 import ./sonar
 
 with test_tabs
 
 const guess = Profile([1501, 1499, 1497, 1495, 1493, 1491])
-
-fn open_site(site: Site, assumed: Profile, spacing: Int) -> BrowserTab {
-  tab = open_lesson("Match two passes")
-  tab.click(site.name)
-  set_profile(tab, "Assumed", assumed.speeds)
-  tab.type("Distance between passes", "{spacing}")
-  tab
-}
 
 // Which of the real sea's parts are on the page: the seabed and its key, the real profile as a
 // line, a shading and in words, and the debrief.
@@ -40,7 +34,7 @@ fn looks(tab: BrowserTab, site: Site) -> (Text, List<Text>) {
 // This finds a leak of any shape, and not just those that somebody has thought of.
 test "with the same profile, the sites look alike but for their beams and soundings" {
   set_time_limit(120s)
-  tabs = sites.all.map(site => open_site(site, guess, 600))
+  tabs = sites.all.map(site => open_site(name: site.name, assumed: guess.speeds, spacing: 600))
   first = looks(tabs[0], sites.all[0])
   for number in 1..sites.all.size { expect looks(tabs[number], sites.all[number]) == first }
 
@@ -52,7 +46,7 @@ test "with the same profile, the sites look alike but for their beams and soundi
 
 test "the water and every beam are drawn as assumed, until the trainee gives up" {
   site = sites.all[each(0..3)]
-  tab = open_site(site, guess, 240)
+  tab = open_site(name: site.name, assumed: guess.speeds, spacing: 240)
   expect is_drawn_through(tab, site, guess)
   tab.click("Give up and look")
   expect is_drawn_through(tab, site, site.real_sea().water)
@@ -78,11 +72,11 @@ fn is_drawn_through(tab: BrowserTab, site: Site, water: Profile) -> Bool {
 test "each sea is hidden at every verdict, shown at the end, and hidden again on starting over" {
   (site, ending) = (sites.all[each(0..3)], each("Sign off the survey", "Give up and look"))
   sea = site.real_sea()
-  tab = open_site(site, site.stale, 600)
+  tab = open_site(name: site.name, assumed: site.stale.speeds, spacing: 600)
   expect is_hidden(tab, site)
-  tab.type("Distance between passes", "440")
+  tab.type(distance, "440")
   expect tab.is_visible("Too little overlap to judge") and is_hidden(tab, site)
-  tab.type("Distance between passes", "240")
+  tab.type(distance, "240")
   tab.click(css(".hint summary"))
   expect is_hidden(tab, site)
   set_profile(tab, "Assumed", sea.water.speeds)
@@ -100,6 +94,8 @@ test "each sea is hidden at every verdict, shown at the end, and hidden again on
   for other in sites.all {
     tab.click(css(".sites button", showing: other.name))
     expect is_hidden(tab, other) == (other.name != site.name)
+
+    // The last site's button may be clicked again below, and that mustn't be a double click.
     wait(600ms)
   }
 

@@ -1,11 +1,10 @@
 import random
 import test_tabs { BrowserTab, css, role, wait }
 import ./curl { Curl }
+import ./gestures { scroll_until }
+import ./opening { open_lesson, open_on_phone }
 import ./ray { Point }
-import ./reading {
-  corners, is_on_screen, mouth_lift, open_lesson, open_on_phone, scroll_until, scrolled, soundings,
-  tip,
-}
+import ./reading { corners, is_on_screen, mouth_lift, scrolled, soundings, tip }
 
 with test_tabs
 

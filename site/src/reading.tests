@@ -1,5 +1,5 @@
-// Helpers for page tests, which read the drawings back.
-import test_tabs { BrowserTab, css, open_blank_tab, open_tab, role }
+// Helpers for page tests, which read back what the page draws and says, and change nothing.
+import test_tabs { BrowserTab, css }
 import ./ray { Point }
 
 // The corners of the path that a selector finds, in meters.
@@ -21,14 +21,17 @@ pub fn soundings(tab: BrowserTab, group: Str = ".soundings") -> List<Point> {
   List.filled_by(count, i => tip(tab, "{group} .sounding:nth-child({i + 1})"))
 }
 
-// Moves each of the real or the assumed profile's handles.
-pub fn set_profile(tab: BrowserTab, source: Str, speeds: [Int]) {
-  for knot, speed in speeds { tab.type("{source} speed at {knot * 20} m", "{speed}") }
-}
-
 // The speeds that the chart's dashed line is drawn through, from the surface down.
 pub fn assumed_speeds(tab: BrowserTab) -> List<Int> {
   corners(tab, ".profile.assumed")[..6].map(corner => corner.x.to_int() else panic("not a speed"))
+}
+
+// The heading of lesson 3's verdict.
+pub fn verdict(tab: BrowserTab) -> Text { tab.texts(css(".verdict h3"))[0] }
+
+// Whether each of lesson 3's sites has a tick.
+pub fn ticks(tab: BrowserTab) -> List<Bool> {
+  tab.texts(css(".sites button")).map(label => label.contains("✓"))
 }
 
 // A screen gives each field as <Name: "value">, so this finds sliders that are added later too.
@@ -36,30 +39,8 @@ pub fn field_names(tab: BrowserTab) -> List<Text> {
   tab.screen().split('<').list()[1..].map(field => "{field.cut(':').0}")
 }
 
-pub fn open_lesson(name: Str) -> BrowserTab {
-  tab = open_tab("/")
-  tab.click(role(:tab, name))
-  tab
-}
-
-pub fn open_on_phone(lesson: Str, width: Int = 390, height: Int = 700) -> BrowserTab {
-  tab = open_blank_tab()
-  tab.add_touch_screen()
-  tab.resize(width, height)
-  tab.visit("/")
-  tab.click(role(:tab, lesson))
-  tab
-}
-
 // How far down the page is scrolled, in pixels.
 pub fn scrolled(tab: BrowserTab) -> F64 { -tab.bounding_box(css("main")).y }
-
-// Scrolls until a control's bottom edge is this far down the screen, or as near as the page allows.
-pub fn scroll_until(tab: BrowserTab, control: Str, bottom: Int) {
-  tab.hover(control)
-  box = tab.bounding_box(control)
-  tab.scroll_by(control, 0.0, box.y + box.height - F64(bottom))
-}
 
 // Whether the whole of every match is on a screen of this height.
 pub fn is_on_screen(tab: BrowserTab, target: Str, height: Int) -> Bool {

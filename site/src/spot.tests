@@ -1,6 +1,7 @@
 import test_tabs { BrowserTab, css, role, wait }
+import ./opening { open_lesson }
 import ./ray { Point }
-import ./reading { corners, elements, open_lesson, soundings, tip }
+import ./reading { corners, elements, soundings, tip }
 
 with test_tabs
 

@@ -1,64 +1,11 @@
 // Undo in lesson 3, as the trainee sees it.
-import test_tabs { BrowserTab, css, open_blank_tab, role }
-import ./reading { assumed_speeds, open_lesson, soundings }
+import test_tabs { BrowserTab, css, role }
+import ./controls { distance, handle }
+import ./gestures { Hand, drag, hold, lift, slide, thumb_at }
+import ./opening { agreeing, old_profile, open_site, reach_agreement }
+import ./reading { assumed_speeds, soundings, ticks, verdict }
 
 with test_tabs
-
-const old_profile = [1524, 1522, 1510, 1494, 1482, 1476]
-const agreeing = [1509, 1507, 1495, 1479, 1467, 1461]
-const distance = "Distance between passes"
-
-type Hand = mouse | finger
-
-fn open_for(hand: Hand) -> BrowserTab {
-  tab = open_blank_tab()
-  if hand == :finger {
-    tab.add_touch_screen()
-    tab.resize(390, 700)
-  }
-
-  tab.visit("/")
-  tab.click(role(:tab, "Match two passes"))
-  tab
-}
-
-fn handle(depth: Int) -> Text { "Assumed speed at {depth} m" }
-
-// Where a slider's thumb is when it has this value. A thumb is about 20 pixels wide.
-fn spot(tab: BrowserTab, slider: Str, value: Int) -> (F64, F64) {
-  (least, most) = if slider == distance { (160, 600) } else { (1450, 1550) }
-  box = tab.bounding_box(slider)
-  (10.0 + (box.width - 20.0) * F64(value - least) / F64(most - least), box.height / 2.0)
-}
-
-// Presses a slider at the first of these values, and drags it through the rest without letting go.
-fn hold(tab: BrowserTab, hand: Hand, slider: Str, values: [Int], finger: Int = 1) {
-  for number, value in values {
-    (x, y) = spot(tab, slider, value)
-    if hand == :mouse {
-      tab.point_at(slider, x, y)
-      if number == 0 { tab.pointer_down() }
-    } else if number == 0 {
-      tab.finger_down(slider, x, y, finger: finger)
-    } else {
-      tab.finger_move(slider, x, y, finger: finger)
-    }
-
-    expect tab.value(slider) == "{value}"
-  }
-}
-
-fn drag(tab: BrowserTab, hand: Hand, slider: Str, values: [Int]) {
-  hold(tab, hand, slider, values)
-  if hand == :mouse { tab.pointer_up() } else { tab.finger_up() }
-}
-
-fn reach_agreement(tab: BrowserTab, hand: Hand) {
-  drag(tab, hand, distance, [600, 440, 240])
-  for _ in 0..3 { tab.click("−5") }
-}
-
-fn verdict(tab: BrowserTab) -> Text { tab.texts(css(".verdict h3"))[0] }
 
 fn shares(tab: BrowserTab, width: Int) -> Bool {
   tab.has_text(css(".verdict"), "They share {width} m of seabed")
@@ -67,10 +14,10 @@ fn shares(tab: BrowserTab, width: Int) -> Bool {
 test "Undo takes back each press, and then the whole of a drag" {
   set_time_limit(120s)
   hand = each(Hand.mouse, Hand.finger)
-  tab = open_for(hand)
+  tab = open_site(hand: hand)
   fresh = tab.screen()
   expect tab.is_disabled("Undo")
-  reach_agreement(tab, hand)
+  reach_agreement(tab, hand: hand)
   expect assumed_speeds(tab) == agreeing and verdict(tab) == "The passes agree"
 
   tab.click("Undo")
@@ -87,8 +34,8 @@ test "Undo takes back each press, and then the whole of a drag" {
 test "one Undo takes back a handle's drag, and the soundings are as they were" {
   set_time_limit(120s)
   hand = each(Hand.mouse, Hand.finger)
-  tab = open_for(hand)
-  reach_agreement(tab, hand)
+  tab = open_site(hand: hand)
+  reach_agreement(tab, hand: hand)
   before = [".left-pass", ".right-pass"].map(side => soundings(tab, ".soundings{side}"))
   drag(tab, hand, handle(40), [1495, 1510, 1550, 1540])
   expect verdict(tab) == "They disagree by up to 6.64 m"
@@ -98,8 +45,8 @@ test "one Undo takes back a handle's drag, and the soundings are as they were" {
 }
 
 test "Undo takes back going to the old profile, and moving the passes apart" {
-  tab = open_for(:mouse)
-  reach_agreement(tab, :mouse)
+  tab = open_site()
+  reach_agreement(tab, hand: :mouse)
   tab.click("Use the old profile")
   expect verdict(tab) == "They disagree by up to 8.45 m"
   tab.click("Undo")
@@ -112,13 +59,13 @@ test "Undo takes back going to the old profile, and moving the passes apart" {
 
 test "each key is a step, but a drag back to its start and a scrolling finger aren't" {
   set_time_limit(120s)
-  tab = open_for(:finger)
+  tab = open_site(hand: :finger)
   for _ in 0..2 { tab.press_in(handle(0), "right") }
   expect tab.value(handle(0)) == "1526"
   drag(tab, each(Hand.mouse, Hand.finger), handle(20), [1522, 1480, 1522])
   hold(tab, :finger, handle(60), [1530])
-  tab.finger_move(handle(60), spot(tab, handle(60), 1530).0, -60.0)
-  tab.finger_up()
+  slide(tab, :finger, thumb_at(tab, handle(60), 1530).plus(0.0, -76.0))
+  lift(tab, :finger)
 
   tab.click("Undo")
   expect assumed_speeds(tab) == [1525, 1522, 1510, 1494, 1482, 1476]
@@ -127,7 +74,7 @@ test "each key is a step, but a drag back to its start and a scrolling finger ar
 }
 
 test "a step that was taken back is gone" {
-  tab = open_lesson("Match two passes")
+  tab = open_site()
   for button in ["−5", "Undo", "+1"] { tab.click(button) }
   expect tab.value(handle(0)) == "1525"
   tab.click("Undo")
@@ -135,7 +82,7 @@ test "a step that was taken back is gone" {
 }
 
 test "each site keeps its own steps, and the other lessons have no Undo" {
-  tab = open_for(:mouse)
+  tab = open_site()
   drag(tab, :mouse, distance, [600, 440, 240])
   tab.click("−5")
   tab.click(css(".hint summary"))
@@ -160,7 +107,7 @@ test "each site keeps its own steps, and the other lessons have no Undo" {
 
 test "two hundred steps are all kept, until a reload" {
   set_time_limit(120s)
-  tab = open_lesson("Match two passes")
+  tab = open_site()
   for _ in 0..100 {
     tab.click("+1")
     tab.click("−1")
@@ -178,17 +125,9 @@ test "two hundred steps are all kept, until a reload" {
   expect tab.is_disabled("Undo")
 }
 
-fn ticks(tab: BrowserTab) -> Int { tab.count(css(".sites .success")) }
-
-fn open_agreeing() -> BrowserTab {
-  tab = open_lesson("Match two passes")
-  tab.type(distance, "240")
-  for _ in 0..3 { tab.click("−5") }
-  tab
-}
-
 test "taking back giving up hides the sea, but a sign-off is then practice" {
-  tab = open_agreeing()
+  tab = open_site()
+  reach_agreement(tab)
   tab.click("Give up and look")
   tab.click("+1")
   tab.click("Undo")
@@ -202,11 +141,12 @@ test "taking back giving up hides the sea, but a sign-off is then practice" {
   expect tab.texts(css(".practice"))
     == ["This is practice, because you've seen this sea. It earns no tick."]
   tab.click("Sign off the survey")
-  expect tab.texts(css(".debrief b")) == ["Signed off."] and ticks(tab) == 0
+  expect tab.texts(css(".debrief b")) == ["Signed off."] and ticks(tab) == [false, false, false]
 }
 
 test "taking back a sign-off unlocks the survey, and its tick stays" {
-  tab = open_agreeing()
+  tab = open_site()
+  reach_agreement(tab)
   tab.click("Sign off the survey")
   tab.click("Undo")
   expect assumed_speeds(tab) == agreeing and tab.is_enabled(distance)
@@ -214,11 +154,12 @@ test "taking back a sign-off unlocks the survey, and its tick stays" {
   expect tab.texts(css(".practice"))
     == ["This is practice, because you've seen this sea. The tick that you earned stays."]
   for _ in 0..4 { tab.click("Undo") }
-  expect tab.is_disabled("Undo") and ticks(tab) == 1
+  expect tab.is_disabled("Undo") and ticks(tab) == [true, false, false]
 }
 
 test "taking back starting over brings back the site just as it had ended" {
-  tab = open_agreeing()
+  tab = open_site()
+  reach_agreement(tab)
   if each(false, true) {
     tab.click("Give up and look")
     tab.click("Undo")
@@ -235,7 +176,7 @@ test "taking back starting over brings back the site just as it had ended" {
 }
 
 test "each repeat of a held key is a step, and a key at the slider's end isn't" {
-  tab = open_lesson("Match two passes")
+  tab = open_site()
   tab.press_in(distance, "right")
   expect tab.is_disabled("Undo")
   tab.key_down("left")
@@ -247,10 +188,10 @@ test "each repeat of a held key is a step, and a key at the slider's end isn't" 
 }
 
 test "two drags of one handle are two steps, even if the mouse is let go elsewhere" {
-  tab = open_for(:mouse)
+  tab = open_site()
   hold(tab, :mouse, handle(40), [1510, 1500])
-  tab.point_at(handle(40), spot(tab, handle(40), 1490).0, 200.0)
-  tab.pointer_up()
+  slide(tab, :mouse, thumb_at(tab, handle(40), 1490).plus(0.0, 182.0))
+  lift(tab, :mouse)
   drag(tab, :mouse, handle(40), [1490, 1480, 1470])
   tab.click("Undo")
   expect tab.value(handle(40)) == "1490"
@@ -260,7 +201,7 @@ test "two drags of one handle are two steps, even if the mouse is let go elsewhe
 
 test "two fingers on two handles make one step, or none if the browser takes over" {
   set_time_limit(120s)
-  tab = open_for(:finger)
+  tab = open_site(hand: :finger)
   tab.click("+1")
   before = assumed_speeds(tab)
   hold(tab, :finger, handle(20), [1480])
@@ -268,9 +209,9 @@ test "two fingers on two handles make one step, or none if the browser takes ove
   if each(false, true) {
     tab.cancel_touch()
   } else {
-    tab.finger_up()
-    tab.finger_move(handle(80), spot(tab, handle(80), 1500).0, 16.0, finger: 2)
-    tab.finger_up(finger: 2)
+    lift(tab, :finger)
+    slide(tab, :finger, thumb_at(tab, handle(80), 1500), finger: 2)
+    lift(tab, :finger, finger: 2)
     expect assumed_speeds(tab) == [1525, 1480, 1511, 1495, 1500, 1477]
     tab.click("Undo")
   }
@@ -286,10 +227,10 @@ test "a drag that's cut short by leaving is still a step, and so is each one aft
     (role(:tab, "Spot the fault"), role(:tab, "Match two passes")),
     (role(:button, "Sand banks"), role(:button, "Cable route")),
   )
-  tab = open_for(:finger)
+  tab = open_site(hand: :finger)
   hold(tab, :finger, handle(40), [1510, 1490])
   tab.press_in(away, "enter")
-  tab.finger_up()
+  lift(tab, :finger)
   tab.press_in(back, "enter")
   for _ in 0..2 { tab.press_in(handle(40), "right") }
   for speed in ["1491", "1490", "1510"] {
@@ -302,7 +243,8 @@ test "a drag that's cut short by leaving is still a step, and so is each one aft
 
 test "Undo stays under the pointer as the note about the chart's edge comes and goes" {
   set_time_limit(120s)
-  tab = open_agreeing()
+  tab = open_site()
+  reach_agreement(tab)
   tab.resize(each(320, 390, 700, 1280), 800)
   tab.type(handle(0), "1550")
   before = tab.bounding_box("Undo").y - tab.bounding_box(css("main")).y
