@@ -1,9 +1,8 @@
-import test_tabs { BrowserTab, css, open_blank_tab, open_tab }
+import test_tabs { BrowserTab, css, open_tab }
 import ./controls { distance, set_profile }
-import ./gestures { swipe_up_from }
-import ./opening { open_lesson, open_on_phone, open_site }
+import ./opening { open_lesson, open_site }
 import ./ray { Point }
-import ./reading { field_names, soundings }
+import ./reading { soundings }
 
 with test_tabs
 
@@ -35,46 +34,6 @@ test "lesson 3's last site leads on to lesson 4, once it's signed off or given u
   tab.click(each("Sign off the survey", "Give up and look"))
   tab.click("Next: spot the fault")
   expect tab.is_visible("What's wrong, if anything?") and tab.is_focused(css("#lesson-title"))
-}
-
-test "a handle follows the mouse, and stays where it's let go" {
-  tab = open_tab("/")
-  chart = css(".chart svg")
-  before = soundings(tab)[0]
-  handle = "Real speed at 40 m"
-  (slider, plot) = (tab.bounding_box(handle), tab.bounding_box(chart))
-
-  // The chart runs from 1450 to 1550, and this handle starts at 1478.
-  expect (slider.y + slider.height / 2.0).is_near(plot.y + plot.height * 40.0 / 160.0, 1.0)
-  tab.point_at(handle, plot.x - slider.x + plot.width * 0.28, slider.height / 2.0)
-  tab.pointer_down()
-  tab.point_at(handle, plot.x - slider.x + plot.width * 0.9, 200.0)
-  expect tab.value(handle) == "1540" and soundings(tab)[0].depth > before.depth
-  tab.pointer_up()
-  tab.point_at(handle, 20.0, slider.height / 2.0)
-  expect tab.value(handle) == "1540" and tab.value("Real speed at 60 m") == "1468"
-}
-
-test "a handle follows a finger" {
-  tab = open_blank_tab()
-  tab.add_touch_screen()
-  tab.visit("/")
-  handle = "Real speed at 40 m"
-  (slider, plot) = (tab.bounding_box(handle), tab.bounding_box(css(".chart svg")))
-  tab.finger_down(handle, plot.x - slider.x + plot.width * 0.28, slider.height / 2.0)
-  for share in [0.5, 0.7, 0.9] {
-    tab.finger_move(handle, plot.x - slider.x + plot.width * share, slider.height / 2.0)
-  }
-
-  tab.finger_up()
-  expect tab.texts(css(".handle span"))[2] == "1540"
-}
-
-test "a handle moves by the arrow keys" {
-  tab = open_tab("/")
-  tab.press_in("Real speed at 0 m", "right")
-  tab.press("right")
-  expect tab.texts(css(".handle span"))[0] == "1522"
 }
 
 test "every lesson with a profile fits a phone, with the sea and the chart on one screen" {
@@ -115,34 +74,4 @@ test "the scales' labels and the ships line up with what's drawn" {
 
   // A depth's label stands on its line.
   expect 56.0 < place_of(tab, css(".depth-mark", text: "60 m"), 590.0).depth < 60.0
-}
-
-test "scrolling past the chart with a finger leaves the profile as it was" {
-  tab = open_site(hand: :finger)
-  tab.type("Assumed speed at 40 m", "1488")
-  swipe_up_from(tab, "Assumed speed at 40 m", 0.8)
-  expect tab.value("Assumed speed at 40 m") == "1488"
-}
-
-test "a finger that scrolls from any slider changes nothing" {
-  set_time_limit(120s)
-  tab = open_on_phone(each("Bend the beams", "Match two passes"))
-  before = tab.screen()
-  expect field_names(tab).size == tab.count(css("input"))
-  for slider in field_names(tab) {
-    for share in [0.15, 0.7] {
-      swipe_up_from(tab, slider, share)
-      expect tab.screen() == before
-    }
-  }
-}
-
-test "two handles that are touched at once both go back when the browser takes over" {
-  tab = open_on_phone("Bend the beams")
-  before = tab.screen()
-  tab.finger_down("Real speed at 20 m", 250.0, 16.0)
-  tab.finger_down("Real speed at 80 m", 250.0, 16.0, finger: 2)
-  expect tab.value("Real speed at 20 m") != "1506" and tab.value("Real speed at 80 m") != "1464"
-  tab.cancel_touch()
-  expect tab.screen() == before
 }

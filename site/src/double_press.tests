@@ -3,8 +3,9 @@ import random
 import test_tabs { BrowserTab, css, role, wait }
 import ./controls { distance }
 import ./gestures { Hand, along, lift, press_at, put, scroll_until }
-import ./opening { open_on_phone, open_site, reach_agreement }
-import ./reading { assumed_speeds, scrolled }
+import ./opening { open_lesson, open_on_phone, open_site, reach_agreement }
+import ./reading { assumed_speeds, progress, scrolled }
+import ./tell { Answer }
 
 with test_tabs
 
@@ -31,6 +32,25 @@ test "a double tap on \"Next site\" opens Sand banks untouched, wherever the but
   wait(1s)
   tab.tap("Assumed speed at 0 m")
   expect assumed_speeds(tab)[0] == 1500
+}
+
+test "in lesson 2, a double click doesn't skip the answer or the next question" {
+  tab = open_lesson("Predict the curl")
+  tab.double_click("Flat")
+  expect tab.is_visible("Water 1 of 6") and tab.is_visible("Next water")
+  tab.double_click("Next water")
+  expect tab.is_visible("Water 2 of 6") and tab.is_visible("Smile")
+}
+
+test "in lesson 4, a double click doesn't skip the feedback or answer the next survey" {
+  set_time_limit(120s)
+  tab = open_lesson("Spot the fault")
+  for number, option in Answer.all {
+    tab.double_click(option.label)
+    expect progress(tab) == "Survey {number + 1} of 8"
+    tab.double_click("Next survey")
+    expect progress(tab) == "Survey {number + 2} of 8" and tab.count(css("#debrief")) == 0
+  }
 }
 
 test "three quick taps on a shift all count" {

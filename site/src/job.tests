@@ -131,7 +131,7 @@ test "a job is signed off only when its passes agree, and is then fixed" {
     and job.spacing == 240
 }
 
-test "a job can't be signed off once its sea has been seen" {
+test "a job can't be signed off while it's given up" {
   var job = Job(sites.all[0])
   job.give_up()
   job.space(240)

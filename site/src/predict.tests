@@ -57,14 +57,6 @@ test "the focus follows the quiz, so it can be played by keys" {
   expect tab.is_focused(css("#lesson-title"))
 }
 
-test "a double click doesn't skip the answer or the next question" {
-  tab = open_lesson("Predict the curl")
-  tab.double_click("Flat")
-  expect tab.is_visible("Water 1 of 6") and tab.is_visible("Next water")
-  tab.double_click("Next water")
-  expect tab.is_visible("Water 2 of 6") and tab.is_visible("Smile")
-}
-
 test "the beams that are drawn are the real ones, so they don't trace the answer" {
   tab = open_lesson("Predict the curl")
   expect tip(tab, ".beam:first-child") == Point { x: -300.0, depth: 100.0 }

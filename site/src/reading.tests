@@ -34,6 +34,9 @@ pub fn ticks(tab: BrowserTab) -> List<Bool> {
   tab.texts(css(".sites button")).map(label => label.contains("✓"))
 }
 
+// Where the trainee is in a round of lesson 2 or 4, in the page's words.
+pub fn progress(tab: BrowserTab) -> Text { tab.texts(css(".progress > span"))[0] }
+
 // A screen gives each field as <Name: "value">, so this finds sliders that are added later too.
 pub fn field_names(tab: BrowserTab) -> List<Text> {
   tab.screen().split('<').list()[1..].map(field => "{field.cut(':').0}")

@@ -1,7 +1,7 @@
 import test_tabs { BrowserTab, css, role, wait }
 import ./opening { open_lesson }
 import ./ray { Point }
-import ./reading { corners, elements, soundings, tip }
+import ./reading { corners, elements, progress, soundings, tip }
 
 with test_tabs
 
@@ -37,8 +37,6 @@ const both_agree: List<Text> = ["The left overlap agrees.", "The right overlap a
 
 // The left overlap's width and widest gap, and then the right one's.
 fn figures(tab: BrowserTab) -> List<Text> { tab.texts(css(".overlap .number")) }
-
-fn place(tab: BrowserTab) -> Text { tab.texts(css(".progress > span"))[0] }
 
 test "survey 1's smiles are from a profile that's too fast" {
   tab = open_survey(1)
@@ -152,17 +150,6 @@ test "the tells can be read before and after an answer, and the focus follows" {
   expect tab.is_focused(css("#lesson-title"))
 }
 
-test "a double click doesn't skip the feedback or answer the next survey" {
-  set_time_limit(120s)
-  tab = open_survey(1)
-  for number, option in Answer.all {
-    tab.double_click(option.label)
-    expect place(tab) == "Survey {number + 1} of 8"
-    tab.double_click("Next survey")
-    expect place(tab) == "Survey {number + 2} of 8" and feedback(tab).is_empty()
-  }
-}
-
 test "the ships, their headings and the depth marks line up, and a step is plain on any screen" {
   set_time_limit(120s)
   tab = open_survey(4)
@@ -202,7 +189,7 @@ test "anything but a round's number is refused in a sentence, and changes nothin
   tab = open_survey(2)
   before = tab.screen()
   ask_for_round(tab, each("0", "10000", "2.5", "abc", ""))
-  expect tab.is_visible(refusal) and tab.is_visible("Round 1") and place(tab) == "Survey 2 of 8"
+  expect tab.is_visible(refusal) and tab.is_visible("Round 1") and progress(tab) == "Survey 2 of 8"
   for typed in ["7", ""] { tab.type("Round number", typed) }
   expect tab.screen() == before
 
@@ -257,7 +244,7 @@ test "round 1 waits while another is opened, and its summary leads back to any s
   ask_for_round(tab, "4217")
   tab.click("Wrong tide")
   ask_for_round(tab, "1")
-  expect place(tab) == "Survey 6 of 8" and tab.screen() == before
+  expect progress(tab) == "Survey 6 of 8" and tab.screen() == before
   for step in ["Wrong tide", "Next survey", "Profile too slow", "Next survey", "Profile too slow"] {
     expect not tab.is_visible("See the summary")
     tab.click(step)
@@ -280,11 +267,11 @@ test "round 1 waits while another is opened, and its summary leads back to any s
 
   summed_up = tab.screen()
   tab.click("Survey 2")
-  expect place(tab) == "Survey 2 of 8" and tab.count(css(".answers button")) == 0
+  expect progress(tab) == "Survey 2 of 8" and tab.count(css(".answers button")) == 0
   expect feedback(tab)[..2] == ["Wrong", "You said “Profile too fast”."]
   tab.click("See the summary")
   tab.click("Next: round 2")
-  expect tab.is_visible("Round 2") and place(tab) == "Survey 1 of 8"
+  expect tab.is_visible("Round 2") and progress(tab) == "Survey 1 of 8"
   ask_for_round(tab, "1")
   expect tab.screen() == summed_up
 }
@@ -301,7 +288,7 @@ test "the summary of round 9999 fits a phone, and leads to round 1" {
   tab.resize(320, 600)
   expect not tab.overflows_horizontally(css("html"))
   tab.click("Next: round 1")
-  expect tab.is_visible("Round 1") and place(tab) == "Survey 2 of 8"
+  expect tab.is_visible("Round 1") and progress(tab) == "Survey 2 of 8"
 }
 
 // The lesson's words and elements, apart from the soundings, their tallies, the depth scale that's

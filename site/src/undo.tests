@@ -57,15 +57,12 @@ test "Undo takes back going to the old profile, and moving the passes apart" {
   expect tab.value(distance) == "240" and assumed_speeds(tab) == agreeing
 }
 
-test "each key is a step, but a drag back to its start and a scrolling finger aren't" {
+test "each key is a step, but a drag back to its start isn't" {
   set_time_limit(120s)
   tab = open_site(hand: :finger)
   for _ in 0..2 { tab.press_in(handle(0), "right") }
   expect tab.value(handle(0)) == "1526"
   drag(tab, each(Hand.mouse, Hand.finger), handle(20), [1522, 1480, 1522])
-  hold(tab, :finger, handle(60), [1530])
-  slide(tab, :finger, thumb_at(tab, handle(60), 1530).plus(0.0, -76.0))
-  lift(tab, :finger)
 
   tab.click("Undo")
   expect assumed_speeds(tab) == [1525, 1522, 1510, 1494, 1482, 1476]
@@ -195,28 +192,6 @@ test "two drags of one handle are two steps, even if the mouse is let go elsewhe
   drag(tab, :mouse, handle(40), [1490, 1480, 1470])
   tab.click("Undo")
   expect tab.value(handle(40)) == "1490"
-  tab.click("Undo")
-  expect assumed_speeds(tab) == old_profile and tab.is_disabled("Undo")
-}
-
-test "two fingers on two handles make one step, or none if the browser takes over" {
-  set_time_limit(120s)
-  tab = open_site(hand: :finger)
-  tab.click("+1")
-  before = assumed_speeds(tab)
-  hold(tab, :finger, handle(20), [1480])
-  hold(tab, :finger, handle(80), [1540], finger: 2)
-  if each(false, true) {
-    tab.cancel_touch()
-  } else {
-    lift(tab, :finger)
-    slide(tab, :finger, thumb_at(tab, handle(80), 1500), finger: 2)
-    lift(tab, :finger, finger: 2)
-    expect assumed_speeds(tab) == [1525, 1480, 1511, 1495, 1500, 1477]
-    tab.click("Undo")
-  }
-
-  expect assumed_speeds(tab) == before
   tab.click("Undo")
   expect assumed_speeds(tab) == old_profile and tab.is_disabled("Undo")
 }

@@ -1,8 +1,10 @@
-// What a touch does to the sliders, when it scrolls the page and when it doesn't.
+// A touch that scrolls or is canceled changes no slider and makes no step. Any other is one step.
 import random
-import test_tabs { BrowserTab }
+import test_tabs { BrowserTab, css }
 import ./controls { handle }
-import ./gestures { Pixel, along, lift, put, scroll_until, slide }
+import ./gestures {
+  Hand, Pixel, along, drag, hold, lift, put, scroll_until, slide, swipe_up_from, thumb_at,
+}
 import ./opening { old_profile, open_on_phone, open_site }
 import ./reading { assumed_speeds, field_names, scrolled }
 
@@ -13,6 +15,26 @@ fn is_untouched(tab: BrowserTab) -> Bool {
     and List.filled_by(6, knot => tab.value(handle(20 * knot)))
       == old_profile.map(speed => "{speed}")
     and tab.is_disabled("Undo")
+}
+
+test "scrolling past the chart with a finger leaves the profile as it was" {
+  tab = open_site(hand: :finger)
+  tab.type("Assumed speed at 40 m", "1488")
+  swipe_up_from(tab, "Assumed speed at 40 m", 0.8)
+  expect tab.value("Assumed speed at 40 m") == "1488"
+}
+
+test "a finger that scrolls from any slider changes nothing" {
+  set_time_limit(120s)
+  tab = open_on_phone(each("Bend the beams", "Match two passes"))
+  before = tab.screen()
+  expect field_names(tab).size == tab.count(css("input"))
+  for slider in field_names(tab) {
+    for share in [0.15, 0.7] {
+      swipe_up_from(tab, slider, share)
+      expect tab.screen() == before
+    }
+  }
 }
 
 test "a scroll that sets out at 45° leaves the slider that it began on" {
@@ -54,6 +76,38 @@ test "a second finger that joins a scroll moves nothing, and the next tap works 
   expect is_untouched(tab)
 }
 
+test "two handles that are touched at once both go back when the browser takes over" {
+  tab = open_on_phone("Bend the beams")
+  before = tab.screen()
+  tab.finger_down("Real speed at 20 m", 250.0, 16.0)
+  tab.finger_down("Real speed at 80 m", 250.0, 16.0, finger: 2)
+  expect tab.value("Real speed at 20 m") != "1506" and tab.value("Real speed at 80 m") != "1464"
+  tab.cancel_touch()
+  expect tab.screen() == before
+}
+
+test "two fingers on two handles make one step, or none if the browser takes over" {
+  set_time_limit(120s)
+  tab = open_site(hand: :finger)
+  tab.click("+1")
+  before = assumed_speeds(tab)
+  hold(tab, :finger, handle(20), [1480])
+  hold(tab, :finger, handle(80), [1540], finger: 2)
+  if each(false, true) {
+    tab.cancel_touch()
+  } else {
+    lift(tab, :finger)
+    slide(tab, :finger, thumb_at(tab, handle(80), 1500), finger: 2)
+    lift(tab, :finger, finger: 2)
+    expect assumed_speeds(tab) == [1525, 1480, 1511, 1495, 1500, 1477]
+    tab.click("Undo")
+  }
+
+  expect assumed_speeds(tab) == before
+  tab.click("Undo")
+  expect assumed_speeds(tab) == old_profile and tab.is_disabled("Undo")
+}
+
 test "two fingers on one row are presses, unless the browser cancels the touch" {
   set_time_limit(120s)
   tab = open_site(hand: :finger)
@@ -86,6 +140,22 @@ test "a handle that a finger has left goes back if another finger of that touch 
   slide(tab, :finger, beside.plus(0.0, -100.0), finger: 2)
   lift(tab, :finger, finger: 2)
   expect is_untouched(tab)
+}
+
+test "a scroll adds no step to those of the keys and drags before it" {
+  set_time_limit(120s)
+  tab = open_site(hand: :finger)
+  for _ in 0..2 { tab.press_in(handle(0), "right") }
+  expect tab.value(handle(0)) == "1526"
+  drag(tab, each(Hand.mouse, Hand.finger), handle(20), [1522, 1480, 1522])
+  hold(tab, :finger, handle(60), [1530])
+  slide(tab, :finger, thumb_at(tab, handle(60), 1530).plus(0.0, -76.0))
+  lift(tab, :finger)
+
+  tab.click("Undo")
+  expect assumed_speeds(tab) == [1525, 1522, 1510, 1494, 1482, 1476]
+  tab.click("Undo")
+  expect assumed_speeds(tab) == old_profile and tab.is_disabled("Undo")
 }
 
 test "after a scroll, each key and button moves the handle that it began on, as a step" {
