@@ -3,9 +3,10 @@ import test_tabs { BrowserTab, css, wait }
 import ./controls { distance, set_profile }
 import ./drawing
 import ./fan
-import ./opening { open_site }
+import ./opening { open_site, real_cable_water }
 import ./profile { Profile }
-import ./reading { corners, elements }
+import ./ray { Point }
+import ./reading { corners, elements, soundings, tip, verdict }
 import ./sites { Site }
 import ./sonar
 
@@ -29,6 +30,26 @@ fn is_hidden(tab: BrowserTab, site: Site) -> Bool {
 fn looks(tab: BrowserTab, site: Site) -> (Text, List<Text>) {
   words = tab.screen().replace(site.story, "").replace("{site.name}, on", site.name)
   (words, elements(tab, ".lesson", closed: ".fan, .soundings"))
+}
+
+test "the real sea isn't on the page until the trainee gives up" {
+  tab = open_site(spacing: 240)
+  expect tab.count(css(".seabed, .ground, .profile.real")) == 0
+  expect tip(tab, ".fan.left-pass .beam:nth-child(61)")
+    == soundings(tab, ".soundings.left-pass")[60]
+  assumed_color = tab.attribute(css(".water rect:first-child"), "fill")
+
+  tab.click("Give up and look")
+  expect tab.count(css(".seabed, .ground, .profile.real")) == 3 and tab.is_focused(css("#debrief"))
+  expect corners(tab, ".profile.real")[..6].map(corner => corner.x)
+    == real_cable_water.map(speed => F64(speed))
+  expect corners(tab, ".seabed").has(Point { x: -260.0, depth: 97.5 })
+  expect tab.attribute(css(".water rect:first-child"), "fill") != assumed_color
+
+  // She can go on, but it no longer counts.
+  set_profile(tab, "Assumed", real_cable_water)
+  expect verdict(tab) == "The passes agree" and not tab.is_visible("Sign off the survey")
+  expect tab.texts(css(".debrief .number")) == ["0.01 m"]
 }
 
 // This finds a leak of any shape, and not just those that somebody has thought of.

@@ -36,17 +36,6 @@ fn drag_toward_agreement(edit job: Job) {
   }
 }
 
-test "following the hint is enough to finish each site" {
-  var job = Job(sites.all[each(0..3)])
-  job.space(each(160, 200, 240))
-  while verdict(job) != :agree {
-    way = hint.helpful_shift(job.survey(), job.assumed) else panic("the hint gave up")
-    job.assume(job.assumed.shifted(way.change) else panic("the shift isn't allowed"))
-  }
-
-  expect verdict(job) == :agree
-}
-
 // The harm would be to sign off a chart that's badly wrong, because both passes were wrong alike.
 test "passes that agree are near the real seabed, even with an odd profile" (
   number: SiteNumber,

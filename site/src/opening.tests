@@ -3,7 +3,8 @@ import test_tabs { BrowserTab, open_blank_tab, open_tab, role }
 import ./controls { distance, set_profile, set_profiles }
 import ./gestures { Hand, drag }
 
-// Cable route's assumed profile as lesson 3 opens, and after `reach_agreement`.
+// Cable route's real profile, the one that's assumed at first, and that after `reach_agreement`.
+pub const real_cable_water = [1508, 1502, 1488, 1480, 1477, 1476]
 pub const old_profile = [1524, 1522, 1510, 1494, 1482, 1476]
 pub const agreeing = [1509, 1507, 1495, 1479, 1467, 1461]
 

@@ -26,6 +26,10 @@ pub fn assumed_speeds(tab: BrowserTab) -> List<Int> {
   corners(tab, ".profile.assumed")[..6].map(corner => corner.x.to_int() else panic("not a speed"))
 }
 
+// Two of lesson 3's notes, in the page's words.
+pub const overlap_note = "Agreement vouches only for the overlap."
+pub const edge_note = "A handle is at or near the chart's edge."
+
 // The heading of lesson 3's verdict.
 pub fn verdict(tab: BrowserTab) -> Text { tab.texts(css(".verdict h3"))[0] }
 
