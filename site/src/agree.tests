@@ -4,9 +4,40 @@ import test_tabs { css }
 import ./controls { distance, set_profile }
 import ./opening { open_site, real_cable_water }
 import ./ray { Point }
-import ./reading { assumed_speeds, corners, ticks }
+import ./reading { assumed_speeds, corners, ticks, verdict }
 
 with test_tabs
+
+// README.md walks through this, with the same figures.
+test "signing off Cable route goes as README.md shows" {
+  tab = open_site()
+  expect tab.value(distance) == "600" and verdict(tab) == "The passes don't overlap"
+  tab.type(distance, "240")
+  for gap in ["8.45", "5.45", "2.63"] {
+    expect verdict(tab) == "They disagree by up to {gap} m"
+    tab.click("−5")
+  }
+
+  expect verdict(tab) == "The passes agree"
+  expect tab.is_visible("They share 295 m of seabed, and are never more than 0.20 m apart.")
+  tab.click("Sign off the survey")
+  expect tab.texts(css(".debrief p"))[0]
+    == "Signed off. Every sounding is within 0.12 m of the real seabed. "
+      + "The ridges along each pass's edges were never there, so the cable can run straight."
+  expect tab.count(css(".seabed")) == 1 and ticks(tab) == [true, false, false]
+}
+
+test "giving up says how far out the soundings are, and takes the hint away" {
+  tab = open_site(spacing: 240)
+  expect tab.is_visible("Give me a hint")
+  tab.click("Give up and look")
+  expect tab.texts(css(".debrief p")) == [
+    "Here's the real sea. Every sounding is within 7.67 m of the real seabed. "
+      + "Try dragging onto the real profile.",
+  ]
+  expect not tab.is_visible("Give me a hint")
+  expect tab.texts(css(".legend > *")) == ["Left pass", "Right pass", "Real seabed"]
+}
 
 test "a signed survey is locked until it's started over" {
   tab = open_site(spacing: 240)

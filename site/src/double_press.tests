@@ -64,6 +64,16 @@ test "three quick taps on a shift all count" {
   expect tab.is_disabled("Undo")
 }
 
+test "a quick second click counts at 60 pixels from the first, and not at 40" {
+  (apart, chosen) = each((60.0, "Old valley"), (40.0, "Sand banks"))
+  tab = open_site()
+  second = along(tab, "Old valley", 0.0).plus(10.0, 0.0)
+  press_at(tab, :mouse, second.plus(-apart, 0.0))
+  wait(100ms)
+  press_at(tab, :mouse, second)
+  expect tab.texts(css(".sites [aria-pressed=true]")) == [chosen]
+}
+
 test "a second half that's held down past the half second still changes nothing" {
   set_time_limit(120s)
   tab = open_on_phone("Match two passes", height: 844)

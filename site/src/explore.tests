@@ -1,5 +1,5 @@
-import test_tabs { css, open_tab }
-import ./controls { set_profile, set_profiles }
+import test_tabs { BrowserTab, css, open_tab, role }
+import ./controls { handle, set_profile, set_profiles }
 import ./opening { open_with }
 import ./ray { Point }
 import ./reading { corners, mouth_lift, soundings, tip }
@@ -64,6 +64,31 @@ test "measuring any of the waters flattens the seabed, until the old profile is 
   expect soundings(tab).all(point => point.depth == 100.0)
   tab.click("Use the old profile")
   expect soundings(tab) == outdated
+}
+
+fn pressed_waters(tab: BrowserTab) -> List<Text> { tab.texts(css(".seasons [aria-pressed=true]")) }
+
+test "a water's button is pressed just when the real profile is that water's" {
+  tab = open_tab("/")
+  expect pressed_waters(tab) == ["Spring"] and tab.is_disabled("Use the old profile")
+  tab.type("Real speed at 40 m", "1479")
+  expect pressed_waters(tab).is_empty()
+  tab.type("Real speed at 40 m", "1478")
+  expect pressed_waters(tab) == ["Spring"]
+}
+
+test "a visit to another lesson keeps the profiles, the handles and the beam, but closes the log" {
+  tab = open_tab("/")
+  for button in ["Meltwater", "Assumed"] { tab.click(button) }
+  tab.type(handle(20), "1500")
+  tab.type("Follow one beam", "31")
+  tab.click("Show the log of all 61 beams")
+  expect tab.count(css(".beam-log table")) == 1
+
+  for lesson in ["Spot the fault", "Bend the beams"] { tab.click(role(:tab, lesson)) }
+  expect pressed_waters(tab) == ["Meltwater"] and tab.value("Follow one beam") == "31"
+  expect tab.count(css(".handle.assumed")) == 6 and tab.value(handle(20)) == "1500"
+  expect tab.count(css(".beam-log table")) == 0
 }
 
 test "dragging the assumed profile leaves the real water and its beams alone" {

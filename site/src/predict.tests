@@ -4,7 +4,7 @@ import ./curl { Curl }
 import ./gestures { scroll_until }
 import ./opening { open_lesson, open_on_phone }
 import ./ray { Point }
-import ./reading { corners, is_on_screen, mouth_lift, scrolled, soundings, tip }
+import ./reading { corners, is_on_screen, marks, mouth_lift, progress, scrolled, soundings, tip }
 
 with test_tabs
 
@@ -47,6 +47,12 @@ test "each answer matches the soundings that are drawn, and the score counts the
   expect tab.is_visible("Unknown water")
   expect tab.is_visible("Water 1 of 6")
     and tab.count(css(".progress .right, .progress .wrong")) == 0
+}
+
+test "each water has a mark, which is blank until it's answered" {
+  tab = open_lesson("Predict the curl")
+  for button in ["Smile", "Next water", "Smile", "Next water"] { tab.click(button) }
+  expect progress(tab) == "Water 3 of 6" and marks(tab) == ["right", "wrong", "", "", "", ""]
 }
 
 test "the focus follows the quiz, so it can be played by keys" {

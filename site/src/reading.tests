@@ -41,6 +41,12 @@ pub fn ticks(tab: BrowserTab) -> List<Bool> {
 // Where the trainee is in a round of lesson 2 or 4, in the page's words.
 pub fn progress(tab: BrowserTab) -> Text { tab.texts(css(".progress > span"))[0] }
 
+// The marks beside those words, each of which is "right", "wrong" or blank.
+pub fn marks(tab: BrowserTab) -> List<Text> {
+  count = tab.count(css(".progress i"))
+  List.filled_by(count, i => tab.attribute(css(".progress i:nth-child({i + 1})"), "class") else "")
+}
+
 // A screen gives each field as <Name: "value">, so this finds sliders that are added later too.
 pub fn field_names(tab: BrowserTab) -> List<Text> {
   tab.screen().split('<').list()[1..].map(field => "{field.cut(':').0}")

@@ -1,5 +1,8 @@
 // A slider follows the mouse, a finger and the keys. Scrolls and cancels are in touch.tests.
 import test_tabs { css, open_blank_tab, open_tab }
+import ./controls { distance }
+import ./gestures { drag }
+import ./opening { open_site }
 import ./reading { soundings }
 
 with test_tabs
@@ -20,6 +23,15 @@ test "a handle follows the mouse, and stays where it's let go" {
   tab.pointer_up()
   tab.point_at(handle, 20.0, slider.height / 2.0)
   expect tab.value(handle) == "1540" and tab.value("Real speed at 60 m") == "1468"
+}
+
+test "the mouse drags a slider, as one step, even when the page's text is selected" {
+  tab = open_site()
+  tab.press("ctrl+a")
+  drag(tab, :mouse, distance, [600, 440, 240])
+  expect tab.value(distance) == "240"
+  tab.click("Undo")
+  expect tab.value(distance) == "600" and tab.is_disabled("Undo")
 }
 
 test "a handle follows a finger" {

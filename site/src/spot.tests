@@ -1,7 +1,7 @@
 import test_tabs { BrowserTab, css, role, wait }
 import ./opening { open_lesson }
 import ./ray { Point }
-import ./reading { corners, elements, progress, soundings, tip }
+import ./reading { corners, elements, marks, progress, soundings, tip }
 
 with test_tabs
 
@@ -274,6 +274,21 @@ test "round 1 waits while another is opened, and its summary leads back to any s
   expect tab.is_visible("Round 2") and progress(tab) == "Survey 1 of 8"
   ask_for_round(tab, "1")
   expect tab.screen() == summed_up
+}
+
+test "all eight marks show at the summary, and on looking again" {
+  set_time_limit(120s)
+  tab = open_survey(1)
+  for _ in 0..8 {
+    tab.click("Wrong tide")
+    tab.click(css(".controls .primary"))
+  }
+
+  earned: List<Text> = ["wrong", "wrong", "wrong", "right", "wrong", "right", "wrong", "wrong"]
+  expect progress(tab) == "All answered" and marks(tab) == earned
+  expect tab.is_visible("You got 2 of 8 right, 0 with help.")
+  tab.click("Survey 2")
+  expect progress(tab) == "Survey 2 of 8" and marks(tab) == earned
 }
 
 test "the summary of round 9999 fits a phone, and leads to round 1" {

@@ -177,6 +177,22 @@ test "after a scroll, each key and button moves the handle that it began on, as 
   expect is_untouched(tab)
 }
 
+test "a button that's pressed in the middle of a touch keeps what the fingers had done" {
+  set_time_limit(120s)
+  tab = open_site(hand: :finger)
+  scroll_until(tab, handle(40), 450)
+  put(tab, :finger, along(tab, handle(40), 0.2))
+  expect tab.value(handle(40)) == "1468"
+  tab.press_in("+1", "enter")
+  tab.cancel_touch()
+  for speed in ["1469", "1468"] {
+    expect tab.value(handle(40)) == speed
+    tab.click("Undo")
+  }
+
+  expect is_untouched(tab)
+}
+
 test "a canceled touch doesn't put one site's speed back at another" {
   set_time_limit(120s)
   tab = open_site(hand: :finger)

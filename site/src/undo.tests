@@ -216,6 +216,41 @@ test "a drag that's cut short by leaving is still a step, and so is each one aft
   expect tab.is_disabled("Undo")
 }
 
+test "a button that's pressed in the middle of a drag is a step between the drag's two halves" {
+  set_time_limit(120s)
+  hand = each(Hand.mouse, Hand.finger)
+  tab = open_site(hand: hand)
+  hold(tab, hand, handle(40), [1510, 1490])
+  tab.press_in("+1", "enter")
+  slide(tab, hand, thumb_at(tab, handle(40), 1470))
+  lift(tab, hand)
+  for speed in ["1470", "1491", "1490"] {
+    expect tab.value(handle(40)) == speed
+    tab.click("Undo")
+  }
+
+  expect assumed_speeds(tab) == old_profile and tab.is_disabled("Undo")
+}
+
+test "a drag that goes on at another site is a step of its own at each" {
+  set_time_limit(120s)
+  hand = each(Hand.mouse, Hand.finger)
+
+  // On a phone, the sites' buttons and the chart wouldn't be on the screen together.
+  tab = open_site()
+  for button in ["Sand banks", "+1", "Cable route"] { tab.press_in(button, "enter") }
+  hold(tab, hand, handle(40), [1510, 1490])
+  tab.press_in("Sand banks", "enter")
+  slide(tab, hand, thumb_at(tab, handle(40), 1470))
+  lift(tab, hand)
+  for (site, dragged, before) in [("Sand banks", "1470", "1487"), ("Cable route", "1490", "1510")] {
+    tab.press_in(site, "enter")
+    expect tab.value(handle(40)) == dragged
+    tab.click("Undo")
+    expect tab.value(handle(40)) == before
+  }
+}
+
 test "Undo stays under the pointer as the note about the chart's edge comes and goes" {
   set_time_limit(120s)
   tab = open_site()
