@@ -124,8 +124,8 @@ view Picture() {
         height={deepest}
       />
     }
-    <Soundings class="left-pass" pass={@survey.left.swath}/>
-    <Soundings class="right-pass" pass={@survey.right.swath}/>
+    <Soundings class="left-pass" swath={@survey.left.swath}/>
+    <Soundings class="right-pass" swath={@survey.right.swath}/>
     view labels() {
       if @current.stage == :working { <div class="murk"></div> }
       <Ship class="left-pass" x={@survey.left.ship_x} half_width={@half_width}/>

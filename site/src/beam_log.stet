@@ -26,20 +26,20 @@ fn entry(beam: Beam, reading: Reading, outcome: Outcome) -> Entry {
 
 fn figure(number: F64?) -> Text { number.map(known => signed(known, 1)) else "–" }
 
-pub view BeamLog(readings: List<Reading>, pass: Swath) {
+pub view BeamLog(readings: List<Reading>, swath: Swath) {
   var is_open = false
 
   <div class="beam-log">
     <button class="small" aria-expanded={@is_open} on.click={@is_open = not @is_open}>
       "{if @is_open { "Hide" } else { "Show" }} the log of all {beam_count} beams"
     </button>
-    if @is_open { <Entries readings={readings} pass={pass}/> }
+    if @is_open { <Entries readings={readings} swath={swath}/> }
   </div>
 }
 
-view Entries(readings: List<Reading>, pass: Swath) {
+view Entries(readings: List<Reading>, swath: Swath) {
   live entries =
-    List.filled_by(beam_count, beam => entry(beam, readings[beam], pass.outcomes[beam]))
+    List.filled_by(beam_count, beam => entry(beam, readings[beam], swath.outcomes[beam]))
   live columns = [
     data_table.column("beam", "Beam", width: 80, numeric: true),
     data_table.column("angle", "Angle, °", width: 112, numeric: true),

@@ -21,7 +21,7 @@ pub view CloseUp(passes: Survey, depths: Depths, real_seabed: Seabed?) {
     <path class="rule" d={drawing.lines(depths.marks().map(level))}/>
     // The middle pass's dots are larger and go underneath, so passes that agree both show.
     for line in [Line.middle, Line.left, Line.right] {
-      <Soundings class="{line.name}-pass" pass={passes.pass(line)}/>
+      <Soundings class="{line.name}-pass" swath={passes.swath(line)}/>
     }
     view labels() {
       for line in Line.all {

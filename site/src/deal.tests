@@ -19,7 +19,7 @@ fn is_sound(truth: Truth) -> Bool {
   tell.shown_by(truth.survey()) == truth.answer()
     and tell.shown_by(corrected) == Answer.nothing
     and Line.all
-      .flat_map(line => corrected.pass(line).soundings())
+      .flat_map(line => corrected.swath(line).soundings())
       .all(found => found.point.depth.is_near(bed.depth_at(found.point.x), 0.01))
     and sites.all.all(site => site.real_sea().seabed != bed)
 }

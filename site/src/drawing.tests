@@ -4,8 +4,8 @@ import ./sites
 import ./sonar { Sea }
 import ./swath { Swath }
 
-fn fits(pass: Swath, half_width: Int) -> Bool {
-  pass.soundings().all(
+fn fits(swath: Swath, half_width: Int) -> Bool {
+  swath.soundings().all(
     found => found.point.x.abs() <= F64(half_width) and 0.0 <= found.point.depth < F64(deepest)
   )
 }

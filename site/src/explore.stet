@@ -23,7 +23,7 @@ var pressed_dot: Beam? = none
 
 live sea = Sea { water: @water }
 live readings = sonar.ping(@sea, 0)
-live pass = Swath(@readings, @assumed)
+live swath = Swath(@readings, @assumed)
 live real_tracks = fan.tracks(@readings, @water)
 live assumed_tracks = fan.tracks(@readings, @assumed)
 
@@ -31,7 +31,7 @@ live assumed_tracks = fan.tracks(@readings, @assumed)
 fn dot_under(event: PointerEvent) -> Beam? {
   target = try browser.event_of(event.handle)?.target?.as<Element>()
   if not target.matches(".sounding") { return none }
-  @pass.soundings().min_by(found => pixels_between(event, found.point))?.beam
+  @swath.soundings().min_by(found => pixels_between(event, found.point))?.beam
 }
 
 // The picture is stretched, so what's nearest in meters may not be nearest on the screen.
@@ -79,9 +79,9 @@ pub view Explore(on.finish) {
     <Picture/>
   </div>
   <div class="controls">
-    <Shape pass={@pass}/>
+    <Shape swath={@swath}/>
     <Choices/>
-    <Tally name="{beam_count} beams" pass={@pass}/>
+    <Tally name="{beam_count} beams" swath={@swath}/>
     <button class="primary" on.click={on.finish()}>"Next: predict the curl"</button>
   </div>
   <div class="below">
@@ -89,10 +89,10 @@ pub view Explore(on.finish) {
       beam={@followed}
       reading={@readings[@followed]}
       struck={@real_tracks[@followed].tip()}
-      outcome={@pass.outcomes[@followed]}
+      outcome={@swath.outcomes[@followed]}
       on.choose={@followed = value}
     />
-    <BeamLog readings={@readings} pass={@pass}/>
+    <BeamLog readings={@readings} swath={@swath}/>
   </div>
 }
 
@@ -110,9 +110,9 @@ view Picture() {
     <Highlight
       real={@real_tracks[@followed]}
       assumed={@assumed_tracks[@followed]}
-      outcome={@pass.outcomes[@followed]}
+      outcome={@swath.outcomes[@followed]}
     />
-    <Soundings pass={@pass}/>
+    <Soundings swath={@swath}/>
     view labels() {
       <Ship x={0} half_width={reach}/>
       <Legend>

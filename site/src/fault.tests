@@ -3,13 +3,13 @@ import ./first_surveys
 import ./swath { LostBeam }
 
 // People count beams from 1.
-fn beam(pass: Swath, number: Int) -> Point {
-  :sounding(point) = pass.outcomes[number - 1] else panic("beam {number} is lost")
+fn beam(swath: Swath, number: Int) -> Point {
+  :sounding(point) = swath.outcomes[number - 1] else panic("beam {number} is lost")
   point
 }
 
-fn is_level(pass: Swath, depth: F64) -> Bool {
-  pass.soundings().count(found => found.point.depth.is_near(depth, 0.005)) == 61
+fn is_level(swath: Swath, depth: F64) -> Bool {
+  swath.soundings().count(found => found.point.depth.is_near(depth, 0.005)) == 61
 }
 
 fn widest_gaps(passes: Survey) -> List<Text> {
@@ -24,7 +24,7 @@ test "a profile that's too fast lifts every edge" {
   expect beam(passes.middle, 31).is_within(0.01, Point { x: 0.0, depth: 100.53 })
   expect beam(passes.middle, 61).is_within(0.01, Point { x: 303.21, depth: 95.57 })
   expect widest_gaps(passes) == ["4.75", "4.75"]
-  expect Line.all.all(line => is_level(truth.corrected().pass(line), 100.0))
+  expect Line.all.all(line => is_level(truth.corrected().swath(line), 100.0))
 }
 
 test "a real valley makes the middle pass smile, and yet the passes agree" {

@@ -42,10 +42,10 @@ spec fn is_finite(gap: Gap) -> Bool {
 
 // A pass covers the ground between the soundings of two neighboring beams. So it covers nothing
 // beyond its outermost soundings, nor the hole that a lost beam leaves.
-spec fn covers(pass: Swath, x: F64) -> Bool {
+spec fn covers(swath: Swath, x: F64) -> Bool {
   any beam in 1..beam_count {
-    pass.outcomes[beam - 1] is :sounding(a)
-      and pass.outcomes[beam] is :sounding(b)
+    swath.outcomes[beam - 1] is :sounding(a)
+      and swath.outcomes[beam] is :sounding(b)
       and (a.x <= x <= b.x or b.x <= x <= a.x)
   }
 }
@@ -58,20 +58,20 @@ spec fn lies_between(a: Point, b: Point, x: F64, depth: F64) -> Bool {
 }
 
 // The depth on a straight line between the soundings on either side of x.
-fn depth_at(pass: Swath, x: F64) -> F64? {
-  claim (result is not none) == covers(pass, x)
+fn depth_at(swath: Swath, x: F64) -> F64? {
+  claim (result is not none) == covers(swath, x)
   claim if result is some(depth) { depth.abs() <= 1002.0 }
   claim if result is some(depth) {
     any beam in 1..beam_count {
-      pass.outcomes[beam - 1] is :sounding(a)
-        and pass.outcomes[beam] is :sounding(b)
+      swath.outcomes[beam - 1] is :sounding(a)
+        and swath.outcomes[beam] is :sounding(b)
         and lies_between(a, b, x, depth)
     }
   }
 
   for beam in 1..beam_count {
-    :sounding(a) = pass.outcomes[beam - 1] else continue
-    :sounding(b) = pass.outcomes[beam] else continue
+    :sounding(a) = swath.outcomes[beam - 1] else continue
+    :sounding(b) = swath.outcomes[beam] else continue
     if a.x <= x <= b.x or b.x <= x <= a.x { return depth_between(a, b, x) }
   }
 
@@ -187,8 +187,8 @@ pub fn Overlap.edges_ride_high(self) -> Bool {
 }
 
 // The stations go on as far as any pass can, so none of an overlap is left out for lack of them.
-pub proof fn stations_span_every_pass(pass: Swath, x: F64) {
-  claim if covers(pass, x) { x.abs() <= F64(farthest_station) }
+pub proof fn stations_span_every_pass(swath: Swath, x: F64) {
+  claim if covers(swath, x) { x.abs() <= F64(farthest_station) }
 }
 
 // README.md's own figures for the stations, and for the width that the page gives.

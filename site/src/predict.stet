@@ -18,7 +18,7 @@ var round = Quiz(questions.first_round)
 live question = @round.question()
 live sea = Sea { water: @question.water }
 live readings = sonar.ping(@sea, 0)
-live pass = Swath(@readings, @question.assumed)
+live swath = Swath(@readings, @question.assumed)
 
 pub view Predict(on.finish) {
   <div class="brief">
@@ -58,7 +58,7 @@ view Picture() {
     <Water profile={@question.water} half_width={reach}/>
     <Fan tracks={@tracks}/>
     <Ground seabed={@sea.seabed} half_width={reach}/>
-    if @is_answered { <Soundings pass={@pass} class="arriving"/> }
+    if @is_answered { <Soundings swath={@swath} class="arriving"/> }
     view labels() {
       <Ship x={0} half_width={reach}/>
       if not @is_answered { <span class="mystery" aria-hidden="true">"?"</span> }
@@ -141,7 +141,7 @@ fn go_on() {
 }
 
 view Feedback(guess: Guess) {
-  <Shape pass={@pass}/>
+  <Shape swath={@swath}/>
   <p class="feedback" id="feedback">
     if guess.is_right() {
       <b class="success">"You called it. "</b>
@@ -150,7 +150,7 @@ view Feedback(guess: Guess) {
     }
     {reason(guess.answer, @question.excess_speed())}
   </p>
-  <Tally name="{beam_count} beams" pass={@pass}/>
+  <Tally name="{beam_count} beams" swath={@swath}/>
   if @round.is_over() {
     <h3>"You got {@round.score()} of {@round.questions.size} right."</h3>
   }

@@ -5,8 +5,8 @@ import ./swath { Loss, Swath }
 import ./wording { beam_runs, meters }
 
 // This is only for a pass over a flat seabed, from a ship in the middle of the picture.
-pub view Shape(pass: Swath) {
-  live rise = curl.edge_rise(pass)
+pub view Shape(swath: Swath) {
+  live rise = curl.edge_rise(swath)
 
   <div class="shape" role="status">
     <Face rise={@rise}/>
@@ -42,15 +42,15 @@ pub view Face(rise: F64) {
 
 // The name and the counts come from the one pass that this can see, so they can't be crossed.
 pub view PassTally(pass: Pass) {
-  <Tally name={if pass.ship_x < 0 { "Left pass" } else { "Right pass" }} pass={pass.swath}/>
+  <Tally name={if pass.ship_x < 0 { "Left pass" } else { "Right pass" }} swath={pass.swath}/>
 }
 
-pub view Tally(name: Str, pass: Swath) {
-  live lost_beams = pass.lost_beams()
+pub view Tally(name: Str, swath: Swath) {
+  live lost_beams = swath.lost_beams()
 
   <div class="tally">
     <p>
-      "{name}: {pass.soundings().size.with_noun("sounding", "soundings")}, "
+      "{name}: {swath.soundings().size.with_noun("sounding", "soundings")}, "
       <span class.some-lost={not @lost_beams.is_empty()}>"{@lost_beams.size} lost"</span>
     </p>
     <ul>

@@ -114,9 +114,9 @@ pub view Fan(tracks: List<Track>, ...g) {
   </g>
 }
 
-pub view Soundings(pass: Swath, ...g) {
+pub view Soundings(swath: Swath, ...g) {
   <g class="soundings" ...>
-    for found in pass.soundings() { <path class="sounding" d={drawing.dot(found.point)}/> }
+    for found in swath.soundings() { <path class="sounding" d={drawing.dot(found.point)}/> }
   </g>
 }
 

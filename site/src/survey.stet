@@ -11,7 +11,7 @@ pub table Line | label: Str    | ship_x: ShipX | is_reversed: Bool {
 
 pub data Survey { left: Swath, middle: Swath, right: Swath }
 
-pub fn Survey.pass(self, line: Line) -> Swath {
+pub fn Survey.swath(self, line: Line) -> Swath {
   match line {
     :left => @left
     :middle => @middle

@@ -57,7 +57,7 @@ pub fn Swath.new(readings: [Reading], assumed: Profile) -> Swath {
   Swath { outcomes: readings.map(reading => place(reading, assumed)) }
 }
 
-// The same pass with each of its soundings put somewhere else.
+// The same swath with each of its soundings put somewhere else.
 pub fn Swath.moved(self, move: fn(Point) -> Point) -> Swath {
   claim every beam: Beam {
     match @outcomes[beam] {

@@ -9,7 +9,7 @@ const least_span = 12
 
 pub fn around(surveys: [Survey]) -> Depths {
   depths = surveys
-    .flat_map(passes => Line.all.flat_map(line => passes.pass(line).soundings()))
+    .flat_map(passes => Line.all.flat_map(line => passes.swath(line).soundings()))
     .map(found => found.point.depth.round().to_int() else panic("a depth is a number"))
   (some(least), some(most)) = (depths.min(), depths.max()) else panic("a survey has soundings")
   room = max(margin, (least_span - (most - least)).ceil_div(2))
