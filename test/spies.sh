@@ -41,10 +41,15 @@ refused 'over-limits.*depth_at' overlap '' \
 refused 'private' overlap seabed 'pub fn spy() -> F64 { seabed.plain_depth }'
 refused 'over-limits.*revealed_sea' overlap job \
   'pub fn spy(work: job.Job) -> sonar.Sea? { work.revealed_sea() }'
+refused 'over-limits.*Pair.new' overlap pair \
+  'pub fn spy(sea: sonar.Sea) -> pair.Pair { pair.Pair(sea, 240, sea.water) }'
 
 # The hint
+refused 'over-limits.*Pair.new' hint '' 'pub fn spy(sea: Sea) -> Pair { Pair(sea, 240, sea.water) }'
+refused 'over-limits.*worst_error' hint '' \
+  'pub fn spy(passes: Pair, sea: Sea) -> F64 { passes.worst_error(sea) }'
 refused 'over-limits.*real_sea' hint sites 'pub const spy = sites.all[0].real_sea()'
-refused 'over-limits.*revealed_sea' hint sonar \
+refused 'over-limits.*revealed_sea' hint job \
   'pub fn spy(work: job.Job) -> sonar.Sea? { work.revealed_sea() }'
 
 # Lesson 3

@@ -7,6 +7,7 @@ import ./gaps { GapChart }
 import ./hint
 import ./job { Job }
 import ./overlap { station_spacing }
+import ./pair
 import ./result { PassTally }
 import ./scene { Fan, Ground, Legend, Scene, Ship, Soundings, Water }
 import ./sites
@@ -20,7 +21,7 @@ var jobs: List<Job> = sites.all.map(site => Job(site))
 var chosen = 0
 
 live current = @jobs[@chosen]
-live survey = @current.survey()
+live passes = @current.passes()
 live is_locked = @current.stage == :signed_off
 live half_width = reach + @current.spacing / 2
 
@@ -65,7 +66,7 @@ pub view Agree(on.finish) {
     </Chart>
     <Picture/>
     <Shifter/>
-    <GapChart overlap={@survey.overlap} half_width={@half_width}/>
+    <GapChart overlap={@passes.overlap} half_width={@half_width}/>
   </div>
   <div class="controls">
     <div class="row">
@@ -78,15 +79,15 @@ pub view Agree(on.finish) {
       </button>
       <Undo/>
     </div>
-    <Verdict overlap={@survey.overlap}/>
+    <Verdict overlap={@passes.overlap}/>
     if @current.revealed_sea() is some(sea) {
       <Debrief sea={sea} on.finish={on.finish()}/>
     } else {
       <Decision/>
     }
     <div>
-      <PassTally pass={@survey.left}/>
-      <PassTally pass={@survey.right}/>
+      <PassTally pass={@passes.left}/>
+      <PassTally pass={@passes.right}/>
     </div>
   </div>
 }
@@ -111,12 +112,12 @@ view SitePicker() {
 view Picture() {
   <Scene label="The soundings of two passes, side by side" half_width={@half_width}>
     <Water profile={@shown_water} half_width={@half_width}/>
-    <Fan class="left-pass" tracks={fan.tracks(@survey.left.readings, @shown_water)}/>
-    <Fan class="right-pass" tracks={fan.tracks(@survey.right.readings, @shown_water)}/>
+    <Fan class="left-pass" tracks={fan.tracks(@passes.left.readings, @shown_water)}/>
+    <Fan class="right-pass" tracks={fan.tracks(@passes.right.readings, @shown_water)}/>
     if @current.revealed_sea() is some(sea) {
       <Ground seabed={sea.seabed} half_width={@half_width}/>
     }
-    for number, gap in @survey.overlap.gaps key number {
+    for number, gap in @passes.overlap.gaps key number {
       <rect
         class="shared"
         x={gap.x - F64(station_spacing) / 2.0}
@@ -124,12 +125,12 @@ view Picture() {
         height={deepest}
       />
     }
-    <Soundings class="left-pass" swath={@survey.left.swath}/>
-    <Soundings class="right-pass" swath={@survey.right.swath}/>
+    <Soundings class="left-pass" swath={@passes.left.swath}/>
+    <Soundings class="right-pass" swath={@passes.right.swath}/>
     view labels() {
       if @current.stage == :working { <div class="murk"></div> }
-      <Ship class="left-pass" x={@survey.left.ship_x} half_width={@half_width}/>
-      <Ship class="right-pass" x={@survey.right.ship_x} half_width={@half_width}/>
+      <Ship class="left-pass" x={@passes.left.ship_x} half_width={@half_width}/>
+      <Ship class="right-pass" x={@passes.right.ship_x} half_width={@half_width}/>
       <Legend>
         <span class="key dots left-pass">"Left pass"</span>
         <span class="key dots right-pass">"Right pass"</span>
@@ -172,9 +173,9 @@ view SpacingSlider() {
     <span>"Distance between passes" <b>"{@spacing} m"</b></span>
     <Slider
       aria-label="Distance between passes"
-      min={job.closest}
-      max={job.farthest}
-      step={job.spacing_step}
+      min={pair.closest}
+      max={pair.farthest}
+      step={pair.spacing_step}
       disabled={@is_locked}
       number={@spacing}
       on.slide={@jobs[@chosen].space(value)}
@@ -214,7 +215,7 @@ view PracticeNote() {
 }
 
 view Decision() {
-  live verdict = @survey.overlap.verdict()
+  live verdict = @passes.overlap.verdict()
 
   <PracticeNote/>
   <div class="row">
@@ -224,7 +225,7 @@ view Decision() {
     <button class="ghost" on.click={give_up()}>"Give up and look"</button>
   </div>
   if @verdict == :disagree {
-    <Hint overlap={@survey.overlap} way={hint.helpful_shift(@survey, @current.assumed)}/>
+    <Hint overlap={@passes.overlap} way={hint.helpful_shift(@passes, @current.assumed)}/>
   }
 }
 
@@ -235,7 +236,7 @@ view Debrief(sea: Sea, on.finish) {
         if @is_locked { "Signed off. " } else { "Here's the real sea. " }
       </b>
       "Every sounding is within "
-      <span class="number">{at_most(@survey.worst_error(sea))}</span>
+      <span class="number">{at_most(@passes.worst_error(sea))}</span>
       " of the real seabed. "
       if @is_locked { {@current.site.moral} } else { "Try dragging onto the real profile." }
     </p>

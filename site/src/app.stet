@@ -25,7 +25,7 @@ claim never uses job.Job.undo except [agree.Undo]
 claim never uses job.Job.new except [agree.jobs]
 
 // A site's sea is read only by the two functions whose claims say what they give out.
-claim never uses sites.Site.real_sea except [job.Job.survey, job.Job.revealed_sea]
+claim never uses sites.Site.real_sea except [job.Job.passes, job.Job.revealed_sea]
 
 // Only the view with lesson 4's five buttons gives an answer, so no other can see a survey's truth
 // by answering it or a copy of it.

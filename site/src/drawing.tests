@@ -1,4 +1,5 @@
 import ./job { Job }
+import ./pair
 import ./profile { Profile }
 import ./sites
 import ./sonar { Sea }
@@ -27,9 +28,9 @@ test "the deepest frowns fit the picture" {
 test "no sounding falls off the picture of two passes" {
   var work = Job(sites.all[each(0..3)])
   work.assume(profile.uniform(each(slowest, 1500, fastest)))
-  work.space(each(job.closest, job.farthest))
-  survey = work.survey()
-  expect [survey.left, survey.right].all(pass => fits(pass.swath, reach + work.spacing / 2))
+  work.space(each(pair.closest, pair.farthest))
+  passes = work.passes()
+  expect [passes.left, passes.right].all(pass => fits(pass.swath, reach + work.spacing / 2))
 }
 
 test "cold water is blue, and warm water is red" {

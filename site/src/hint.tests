@@ -22,12 +22,12 @@ fn advice(tab: BrowserTab) -> List<Text> {
 test "following the hint is enough to finish each site" {
   var work = Job(sites.all[each(0..3)])
   work.space(each(160, 200, 240))
-  while work.survey().overlap.verdict() != :agree {
-    way = helpful_shift(work.survey(), work.assumed) else panic("the hint gave up")
+  while work.passes().overlap.verdict() != :agree {
+    way = helpful_shift(work.passes(), work.assumed) else panic("the hint gave up")
     work.assume(work.assumed.shifted(way.change) else panic("the shift isn't allowed"))
   }
 
-  expect work.survey().overlap.verdict() == :agree
+  expect work.passes().overlap.verdict() == :agree
 }
 
 test "doing what the hint says leads to a sign-off at every site" {

@@ -1,53 +1,11 @@
-// Surveying one site with two passes, taking steps back, and signing it off once they agree.
-import ./hint { Way }
+// The trainee's work at one of lesson 3's sites: its stage, its tick and the steps that Undo takes
+// back.
 import ./overlap { Overlap }
+import ./pair { Pair, Spacing, farthest, is_pair_of }
 import ./profile { Profile }
-import ./ray { ShipX }
 import ./sites { Site }
-import ./sonar { Reading, Sea }
+import ./sonar { Sea }
 import ./swath { Swath }
-
-// Passes along the same line would agree with any profile, so they're kept well apart.
-pub const closest = 160
-pub const farthest = 600
-pub const spacing_step = 20
-
-// The distance between the two passes, in meters.
-pub type Spacing = Int where closest <= it <= farthest and it % spacing_step == 0
-
-pub data Pass { ship_x: ShipX, readings: List<Reading>, swath: Swath }
-  where readings.size == sonar.beam_count
-
-// A pass's echoes come from the real sea, and are placed with the assumed profile.
-spec fn is_run_from(pass: Pass, ship_x: ShipX, sea: Sea, assumed: Profile) -> Bool {
-  pass.ship_x == ship_x
-    and identical(pass.readings, sonar.ping(sea, ship_x))
-    and identical(pass.swath, Swath(pass.readings, assumed))
-}
-
-fn run_pass(sea: Sea, ship_x: ShipX, assumed: Profile) -> Pass {
-  claim is_run_from(result, ship_x, sea, assumed)
-
-  readings = sonar.ping(sea, ship_x)
-  Pass { ship_x, readings, swath: Swath(readings, assumed) }
-}
-
-pub data Survey { left: Pass, right: Pass, overlap: Overlap }
-
-// The passes are to either side of the middle, and it's those two that are compared.
-spec fn is_survey_of(survey: Survey, sea: Sea, spacing: Spacing, assumed: Profile) -> Bool {
-  is_run_from(survey.left, -spacing / 2, sea, assumed)
-    and is_run_from(survey.right, spacing / 2, sea, assumed)
-    and identical(survey.overlap, Overlap(survey.left.swath, survey.right.swath))
-}
-
-fn run_survey(sea: Sea, spacing: Spacing, assumed: Profile) -> Survey {
-  claim is_survey_of(result, sea, spacing, assumed)
-
-  (left, right) = (run_pass(sea, -spacing / 2, assumed), run_pass(sea, spacing / 2, assumed))
-  overlap = Overlap(left.swath, right.swath)
-  Survey { left, right, overlap }
-}
 
 // The sea is hidden while the trainee is working. After giving up, she can go on in plain sight.
 pub type Stage = working | signed_off | given_up
@@ -69,7 +27,7 @@ pub type Job {
   settled: Snapshot,
 }
   claim if @stage == :signed_off {
-    run_survey(@site.real_sea(), @spacing, @assumed).overlap.verdict() == :agree
+    Pair(@site.real_sea(), @spacing, @assumed).overlap.verdict() == :agree
   }
   claim is_safe_to_restore(@settled, @site, has_seen_sea(self))
   claim every before in @steps { is_safe_to_restore(before, @site, has_seen_sea(self)) }
@@ -88,7 +46,7 @@ spec fn has_seen_sea(job: Job) -> Bool { job.is_practice or job.stage != :workin
 spec fn is_safe_to_restore(before: Snapshot, site: Site, is_seen: Bool) -> Bool {
   (before.stage == :working or is_seen)
     and if before.stage == :signed_off {
-      run_survey(site.real_sea(), before.spacing, before.assumed).overlap.verdict() == :agree
+      Pair(site.real_sea(), before.spacing, before.assumed).overlap.verdict() == :agree
     }
 }
 
@@ -102,10 +60,10 @@ pub fn Job.new(site: Site) -> Job {
   Job { site, assumed: site.stale, settled: start }
 }
 
-pub fn Job.survey(self) -> Survey {
-  claim is_survey_of(result, @site.real_sea(), @spacing, @assumed)
+pub fn Job.passes(self) -> Pair {
+  claim is_pair_of(result, @site.real_sea(), @spacing, @assumed)
 
-  run_survey(@site.real_sea(), @spacing, @assumed)
+  Pair(@site.real_sea(), @spacing, @assumed)
 }
 
 // The harm would be to sign off passes that can't help agreeing, because they're on one line or
@@ -113,10 +71,10 @@ pub fn Job.survey(self) -> Survey {
 pub proof fn sign_off_is_earned(job: Job) {
   require job.stage == :signed_off
 
-  spec survey = job.survey()
-  spec left = Swath(sonar.ping(job.site.real_sea(), survey.left.ship_x), job.assumed)
-  spec right = Swath(sonar.ping(job.site.real_sea(), survey.right.ship_x), job.assumed)
-  claim survey.right.ship_x - survey.left.ship_x == job.spacing and job.spacing >= 160
+  spec passes = job.passes()
+  spec left = Swath(sonar.ping(job.site.real_sea(), passes.left.ship_x), job.assumed)
+  spec right = Swath(sonar.ping(job.site.real_sea(), passes.right.ship_x), job.assumed)
+  claim passes.right.ship_x - passes.left.ship_x == job.spacing and job.spacing >= 160
   claim Overlap(left, right).verdict() == :agree
 }
 
@@ -135,48 +93,8 @@ pub proof fn only_echoes_show(a: Job, b: Job) {
     identical(sonar.ping(a.site.real_sea(), ship_x), sonar.ping(b.site.real_sea(), ship_x))
   }
 
-  claim identical(a.survey(), b.survey())
+  claim identical(a.passes(), b.passes())
   claim identical(a.revealed_sea(), b.revealed_sea())
-}
-
-// The widest gap that the page would show if the trainee tried this profile.
-spec fn widest_gap_with(job: Job, assumed: Profile) -> F64? {
-  run_survey(job.site.real_sea(), job.spacing, assumed).overlap.widest_gap()?.size()
-}
-
-spec fn hint_with(job: Job, assumed: Profile) -> Way? {
-  hint.helpful_shift(run_survey(job.site.real_sea(), job.spacing, assumed), assumed)
-}
-
-spec fn shift_narrows(job: Job, change: Int) -> Bool {
-  job.assumed.shifted(change) is some(moved)
-    and widest_gap_with(job, moved) is some(after)
-    and widest_gap_with(job, job.assumed) is some(before)
-    and after < before
-}
-
-// The hint names a shift of 1 m/s that's allowed and narrows the widest gap, if there is one.
-pub proof fn hint_is_true(job: Job) {
-  spec way = hint.helpful_shift(job.survey(), job.assumed)
-  claim if way == :slower { shift_narrows(job, -1) }
-  claim if way == :faster { shift_narrows(job, 1) }
-  claim if way is none { not shift_narrows(job, -1) and not shift_narrows(job, 1) }
-}
-
-// The harm would be to lead the trainee round in a circle, of any length.
-pub proof fn hint_never_leads_back(job: Job, tried: [Profile]) {
-  require tried.size >= 2
-  require every step in 1..tried.size {
-    hint_with(job, tried[step - 1]) is some(way)
-      and tried[step - 1].shifted(way.change) == tried[step]
-  }
-
-  claim tried[tried.size - 1] != tried[0]
-  claim widest_gap_with(job, tried[0]) is some(first)
-    and widest_gap_with(job, tried[tried.size - 1]) is some(last)
-    and last < first
-
-  if tried.size > 2 { hint_never_leads_back(job, tried[..tried.size - 1]) }
 }
 
 pub fn Job.assume(edit self, profile: Profile) {
@@ -198,7 +116,7 @@ pub fn Job.space(edit self, spacing: Spacing) {
 }
 
 pub fn Job.sign_off(edit self) {
-  claim if old @stage == :working and old @survey().overlap.verdict() == :agree {
+  claim if old @stage == :working and old @passes().overlap.verdict() == :agree {
     @stage == :signed_off
   } else {
     @stage == old @stage
@@ -207,7 +125,7 @@ pub fn Job.sign_off(edit self) {
   claim identical(@site, old @site) and @assumed == old @assumed and @spacing == old @spacing
   claim @is_practice == old @is_practice and has_same_steps(self, old self)
 
-  if @stage == :working and @survey().overlap.verdict() == :agree {
+  if @stage == :working and @passes().overlap.verdict() == :agree {
     @stage = :signed_off
     if not @is_practice { @has_tick = true }
   }
@@ -293,7 +211,7 @@ pub proof fn undo_brings_back_her_work(before: Job, changed: Job) {
 
   spec after = undone(changed)
   claim after.assumed == before.assumed and after.spacing == before.spacing
-  claim identical(after.survey(), before.survey())
+  claim identical(after.passes(), before.passes())
   claim past(after) == past(before)
 }
 
@@ -302,14 +220,4 @@ fn undone(take job: Job) -> Job {
   job.end_step()
   job.undo()
   job
-}
-
-// How far the worst sounding is above or below the real seabed. This has no part in the verdict.
-pub fn Survey.worst_error(self, sea: Sea) -> F64 {
-  var worst = 0.0
-  for found in @left.swath.soundings() + @right.swath.soundings() {
-    worst = max(worst, (found.point.depth - sea.seabed.depth_at(found.point.x)).abs())
-  }
-
-  worst
 }

@@ -3,7 +3,7 @@ import ./profile { knot_count }
 type SiteNumber = Int where 0 <= it <= 2
 type Offset = Int where -25 <= it <= 25
 
-fn verdict(job: Job) -> overlap.Verdict { job.survey().overlap.verdict() }
+fn verdict(job: Job) -> overlap.Verdict { job.passes().overlap.verdict() }
 
 test "each site starts with too little overlap, and disagrees once there's enough" {
   var job = Job(sites.all[each(0..3)])
@@ -15,10 +15,10 @@ test "each site starts with too little overlap, and disagrees once there's enoug
 test "the true profile agrees at every spacing that overlaps enough" {
   var job = Job(sites.all[each(0..3)])
   job.assume(job.site.real_sea().water)
-  for spacing in closest..=farthest by spacing_step {
+  for spacing in pair.closest..=farthest by pair.spacing_step {
     job.space(spacing)
     expect verdict(job) == :agree or (spacing > 240 and verdict(job) != :disagree)
-    expect job.survey().worst_error(job.site.real_sea()) < 0.005
+    expect job.passes().worst_error(job.site.real_sea()) < 0.005
   }
 }
 
@@ -26,7 +26,7 @@ test "the true profile agrees at every spacing that overlaps enough" {
 fn drag_toward_agreement(edit job: Job) {
   for step in [16, 16, 8, 4, 2, 1, 1, 1] {
     if verdict(job) == :agree { return }
-    change = if job.survey().overlap.edges_ride_high() { -step } else { step }
+    change = if job.passes().overlap.edges_ride_high() { -step } else { step }
     var dragged = copy job.assumed
     for edit speed in dragged.speeds {
       speed = (speed + change).clamp(profile.slowest, profile.fastest)
@@ -54,12 +54,12 @@ test "passes that agree are near the real seabed, even with an odd profile" (
   expect worst_error_in_overlap(job) < 1.5
 
   // The valley's rims are far shallower than its overlap, which the next test is about.
-  if job.site.name != "Old valley" { expect job.survey().worst_error(job.site.real_sea()) < 1.5 }
+  if job.site.name != "Old valley" { expect job.passes().worst_error(job.site.real_sea()) < 1.5 }
 }
 
 fn worst_error_in_overlap(job: Job) -> F64 {
   var worst = 0.0
-  for gap in job.survey().overlap.gaps {
+  for gap in job.passes().overlap.gaps {
     real = job.site.real_sea().seabed.depth_at(gap.x)
     worst = max(worst, max((gap.left - real).abs(), (gap.right - real).abs()))
   }
@@ -91,9 +91,9 @@ test "passes that are close only at the stations don't agree" {
   var job = Job(sites.all[number])
   job.assume(speeds)
   job.space(spacing)
-  passes = job.survey().overlap
-  expect passes.gaps.all(gap => gap.size() <= 0.5) and verdict(job) == :disagree
-  expect (passes.widest_gap()?.size() else 0.0).is_near(widest, 0.005)
+  shared = job.passes().overlap
+  expect shared.gaps.all(gap => gap.size() <= 0.5) and verdict(job) == :disagree
+  expect (shared.widest_gap()?.size() else 0.0).is_near(widest, 0.005)
 }
 
 test "passes can agree while soundings outside their overlap are wrong" {
@@ -101,7 +101,7 @@ test "passes can agree while soundings outside their overlap are wrong" {
   job.assume(Profile([1451, 1485, 1476, 1460, 1543, 1550]))
   job.space(360)
   expect verdict(job) == :agree and worst_error_in_overlap(job) < 1.0
-  expect job.survey().worst_error(job.site.real_sea()) > 3.0
+  expect job.passes().worst_error(job.site.real_sea()) > 3.0
 }
 
 test "a job is signed off only when its passes agree, and is then fixed" {
@@ -127,33 +127,6 @@ test "a job can't be signed off while it's given up" {
   job.assume(job.site.real_sea().water)
   job.sign_off()
   expect verdict(job) == :agree and job.stage == :given_up
-}
-
-test "a lost beam counts against the pass that lost it" {
-  var job = Job(sites.trench)
-  job.space(240)
-  survey = job.survey()
-
-  // Sound goes 375 m in time. The ninth beam ends 155 m down where the seabed is at 159 m, and the
-  // tenth would end 161 m down where it's at 158 m.
-  expect survey.left.ship_x == -120 and survey.right.swath.lost_beams().is_empty()
-  expect survey.left.swath.lost_beams().map(lost => lost.beam) == List.filled_by(9, beam => beam)
-}
-
-test "the worst error is looked for in both passes, above the seabed and below it" {
-  sea = Sea { water: profile.uniform(1500) }
-
-  // The edges come out at 81.37 m and at 114.14 m, as swath.tests and explore.tests work out.
-  (speed, error) = each((1530, 18.63), (1470, 14.14))
-  (true_one, wrong_one) = (sea.water, profile.uniform(speed))
-  (left, right) = each((true_one, wrong_one), (wrong_one, true_one))
-  survey = Survey {
-    ..run_survey(sea, 240, true_one),
-    left: run_pass(sea, -120, left),
-    right: run_pass(sea, 120, right),
-  }
-
-  expect survey.worst_error(sea).is_near(error, 0.01)
 }
 
 type Change = shift(Offset) | move(Spacing) | agree | sign_off | give_up | start_over

@@ -1,6 +1,6 @@
 // What came of a pass: the face that it makes, and what happened to its beams.
 import ./curl
-import ./job { Pass }
+import ./pair { Pass }
 import ./swath { Loss, Swath }
 import ./wording { beam_runs, meters }
 
