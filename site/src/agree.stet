@@ -8,7 +8,7 @@ import ./hint
 import ./job { Job }
 import ./overlap { station_spacing }
 import ./pair
-import ./result { PassTally }
+import ./result { Tally }
 import ./scene { Fan, Ground, Legend, Scene, Ship, Soundings, Water }
 import ./sites
 import ./slider { Slider }
@@ -22,6 +22,7 @@ var chosen = 0
 
 live current = @jobs[@chosen]
 live passes = @current.passes()
+live both_passes = [@passes.left, @passes.right]
 live is_locked = @current.stage == :signed_off
 live half_width = reach + @current.spacing / 2
 
@@ -66,7 +67,12 @@ pub view Agree(on.finish) {
     </Chart>
     <Picture/>
     <Shifter/>
-    <GapChart overlap={@passes.overlap} half_width={@half_width}/>
+    <GapChart
+      overlap={@passes.overlap}
+      left={@passes.left.name}
+      right={@passes.right.name}
+      half_width={@half_width}
+    />
   </div>
   <div class="controls">
     <div class="row">
@@ -86,8 +92,7 @@ pub view Agree(on.finish) {
       <Decision/>
     }
     <div>
-      <PassTally pass={@passes.left}/>
-      <PassTally pass={@passes.right}/>
+      for pass in @both_passes { <Tally name={pass.name.label} swath={pass.swath}/> }
     </div>
   </div>
 }
@@ -112,8 +117,9 @@ view SitePicker() {
 view Picture() {
   <Scene label="The soundings of two passes, side by side" half_width={@half_width}>
     <Water profile={@shown_water} half_width={@half_width}/>
-    <Fan class="left-pass" tracks={fan.tracks(@passes.left.readings, @shown_water)}/>
-    <Fan class="right-pass" tracks={fan.tracks(@passes.right.readings, @shown_water)}/>
+    for pass in @both_passes {
+      <Fan class={pass.name.color_class} tracks={fan.tracks(pass.readings, @shown_water)}/>
+    }
     if @current.revealed_sea() is some(sea) {
       <Ground seabed={sea.seabed} half_width={@half_width}/>
     }
@@ -125,15 +131,18 @@ view Picture() {
         height={deepest}
       />
     }
-    <Soundings class="left-pass" swath={@passes.left.swath}/>
-    <Soundings class="right-pass" swath={@passes.right.swath}/>
+    for pass in @both_passes {
+      <Soundings class={pass.name.color_class} swath={pass.swath}/>
+    }
     view labels() {
       if @current.stage == :working { <div class="murk"></div> }
-      <Ship class="left-pass" x={@passes.left.ship_x} half_width={@half_width}/>
-      <Ship class="right-pass" x={@passes.right.ship_x} half_width={@half_width}/>
+      for pass in @both_passes {
+        <Ship class={pass.name.color_class} x={pass.ship_x} half_width={@half_width}/>
+      }
       <Legend>
-        <span class="key dots left-pass">"Left pass"</span>
-        <span class="key dots right-pass">"Right pass"</span>
+        for pass in @both_passes {
+          <span class="key dots {pass.name.color_class}">{pass.name.label}</span>
+        }
         if @current.stage == :working {
           <span>"Water and beams are as assumed"</span>
         } else {

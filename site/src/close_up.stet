@@ -21,12 +21,12 @@ pub view CloseUp(passes: Survey, depths: Depths, real_seabed: Seabed?) {
     <path class="rule" d={drawing.lines(depths.marks().map(level))}/>
     // The middle pass's dots are larger and go underneath, so passes that agree both show.
     for line in [Line.middle, Line.left, Line.right] {
-      <Soundings class="{line.name}-pass" swath={passes.swath(line)}/>
+      <Soundings class={line.pass_name.color_class} swath={passes.swath(line)}/>
     }
     view labels() {
       for line in Line.all {
         <Ship
-          class="{line.name}-pass"
+          class={line.pass_name.color_class}
           class.reversed={line.is_reversed}
           x={line.ship_x}
           half_width={half_width}
@@ -57,7 +57,7 @@ view Heading(line: Line) {
 pub view Keys(shows_seabed: Bool) {
   <Legend>
     for line in Line.all {
-      <span class="key dots {line.name}-pass">{line.label}</span>
+      <span class="key dots {line.pass_name.color_class}">{line.pass_name.label}</span>
     }
     if shows_seabed { <span class="key seabed-key">"Real seabed"</span> }
   </Legend>
@@ -89,8 +89,8 @@ view Shared(side: Str, shared: Overlap, left: Line, right: Line) {
       overlap={shared}
       half_width={reach - @center.abs()}
       center={@center}
-      left={left}
-      right={right}
+      left={left.pass_name}
+      right={right.pass_name}
     />
   </div>
 }

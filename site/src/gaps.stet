@@ -1,16 +1,16 @@
 // A close-up of an overlap. In lesson 3, it's under the sea and lined up with it.
 import ./drawing
 import ./overlap { Gap, Overlap, tolerance }
+import ./pass_name { PassName }
 import ./ray { Point }
-import ./survey { Line }
 import ./wording { meters }
 
 pub view GapChart(
   overlap: Overlap,
+  left: PassName,
+  right: PassName,
   half_width: Int,
   center: Int = 0,
-  left: Line = :left,
-  right: Line = :right,
 ) {
   // The chart zooms in as the passes come together, so the band of agreement seems to grow.
   live limit = max(1.0, 1.15 * (overlap.widest_gap()?.size() else 0.0))
@@ -33,8 +33,8 @@ pub view GapChart(
       // The widest gap is often between stations, and it may be the only one that's too wide.
       if overlap.widest_gap() is some(widest) { <g><Bar class="widest-gap" gap={widest}/></g> }
     </svg>
-    <span class="gap-label top {left.name}-pass">"{left.label} shallower"</span>
-    <span class="gap-label bottom {right.name}-pass">"{right.label} shallower"</span>
+    <span class="gap-label top {left.color_class}">"{left.label} shallower"</span>
+    <span class="gap-label bottom {right.color_class}">"{right.label} shallower"</span>
     <span class="gap-label band">"Green band: ±{meters(tolerance)}"</span>
   </div>
 }

@@ -18,8 +18,8 @@ test "the worst error is looked for in both passes, above the seabed and below i
   (left, right) = each((true_one, wrong_one), (wrong_one, true_one))
   passes = Pair {
     ..Pair(sea, 240, true_one),
-    left: run_pass(sea, -120, left),
-    right: run_pass(sea, 120, right),
+    left: run_pass(:left, sea, -120, left),
+    right: run_pass(:right, sea, 120, right),
   }
 
   expect passes.worst_error(sea).is_near(error, 0.01)

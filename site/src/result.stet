@@ -1,6 +1,5 @@
 // What came of a pass: the face that it makes, and what happened to its beams.
 import ./curl
-import ./pair { Pass }
 import ./swath { Loss, Swath }
 import ./wording { beam_runs, meters }
 
@@ -38,11 +37,6 @@ pub view Face(rise: F64) {
     <path class="eyes" d="M-8 -9v3M8 -9v3"/>
     <path class="mouth" d="M-13 {8.0 - @lift}Q0 {8.0 + 2.0 * @lift} 13 {8.0 - @lift}"/>
   </svg>
-}
-
-// The name and the counts come from the one pass that this can see, so they can't be crossed.
-pub view PassTally(pass: Pass) {
-  <Tally name={if pass.ship_x < 0 { "Left pass" } else { "Right pass" }} swath={pass.swath}/>
 }
 
 pub view Tally(name: Str, swath: Swath) {

@@ -112,7 +112,9 @@ view Stage() {
     </div>
     if @asked.shows_gaps { <Overlaps passes={@passes}/> }
     <div class="tallies">
-      for line in Line.all { <Tally name={line.label} swath={@passes.swath(line)}/> }
+      for line in Line.all {
+        <Tally name={line.pass_name.label} swath={@passes.swath(line)}/>
+      }
     </div>
   </div>
 }

@@ -1,12 +1,14 @@
 // The three passes that lesson 4 hands to a trainee. There's nothing here but their soundings.
 import ./overlap { Overlap }
+import ./pass_name { PassName }
 import ./ray { ShipX }
 import ./swath { Swath }
 
-pub table Line | label: Str    | ship_x: ShipX | is_reversed: Bool {
-  left         | "Left pass"   | -240          | false
-  middle       | "Middle pass" | 0             | true
-  right        | "Right pass"  | 240           | false
+// Where each pass is run, and which way.
+pub table Line | pass_name: PassName | ship_x: ShipX | is_reversed: Bool {
+  left         | :left               | -240          | false
+  middle       | :middle             | 0             | true
+  right        | :right              | 240           | false
 }
 
 pub data Survey { left: Swath, middle: Swath, right: Swath }
