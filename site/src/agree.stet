@@ -29,25 +29,30 @@ live half_width = reach + @current.spacing / 2
 // Until the sea is revealed, the picture shows the water as the ship believes it to be.
 live shown_water = @current.revealed_sea()?.water else @current.assumed
 
-fn end_step() { @jobs[@chosen].end_step() }
+// The gesture that may still add to the chosen site's last step. It's none after a button.
+var open_gesture: Int? = none
 
-// A button's press is a step of its own, even if a slider is being held.
-fn take_step(change: fn(edit Job)) {
-  end_step()
+// Every change but Undo's comes through here, and a step ends just as the next one begins.
+fn change_job(gesture: Int?, change: fn(edit Job)) {
+  is_same_step = gesture is not none and gesture == @open_gesture
+  if not is_same_step { @jobs[@chosen].end_step() }
+  @open_gesture = gesture
   change(edit @jobs[@chosen])
-  end_step()
 }
 
+// All that one gesture does to the sliders is one step.
+fn by_slider(change: fn(edit Job)) { change_job(slider.gesture_number(), change) }
+
+// A button's press is a step of its own, even if a slider is being held.
+fn by_button(change: fn(edit Job)) { change_job(none, change) }
+
 fn choose(number: Int) {
-  end_step()
+  @open_gesture = none
   @chosen = number
   double_press.ignore_second_half()
 }
 
 pub view Agree(on.finish) {
-  // If she left the lesson in the middle of a drag, its release wasn't heard.
-  task end_abandoned_drag { end_step() }
-
   <div class="brief">
     <SitePicker/>
     <h2 id="lesson-title" tabindex="-1">"Make the passes agree"</h2>
@@ -60,8 +65,7 @@ pub view Agree(on.finish) {
         <Handles
           profile={@current.assumed}
           source={:assumed}
-          on.move={@jobs[@chosen].assume(value.applied_to(@current.assumed))}
-          on.settle={end_step()}
+          on.move={by_slider(work => work.assume(value.applied_to(work.assumed)))}
         />
       }
     </Chart>
@@ -79,7 +83,7 @@ pub view Agree(on.finish) {
       <button
         class="small"
         disabled={@is_locked or @current.assumed == @current.site.stale}
-        on.click={take_step(work => work.assume(work.site.stale))}
+        on.click={by_button(work => work.assume(work.site.stale))}
       >
         "Use the old profile"
       </button>
@@ -156,7 +160,7 @@ view Picture() {
 const shifts = [-5, -1, 1, 5]
 
 fn shift(change: Int) {
-  if @current.assumed.shifted(change) is some(moved) { take_step(work => work.assume(moved)) }
+  if @current.assumed.shifted(change) is some(moved) { by_button(work => work.assume(moved)) }
 }
 
 view Shifter() {
@@ -187,25 +191,24 @@ view SpacingSlider() {
       step={pair.spacing_step}
       disabled={@is_locked}
       number={@spacing}
-      on.slide={@jobs[@chosen].space(value)}
-      on.settle={end_step()}
+      on.slide={by_slider(work => work.space(value))}
     />
   </label>
 }
 
 // These replace the button that was pressed, so they give the focus somewhere to go.
 fn sign_off() {
-  take_step(work => work.sign_off())
+  by_button(work => work.sign_off())
   Window.focus("debrief")
 }
 
 fn give_up() {
-  take_step(work => work.give_up())
+  by_button(work => work.give_up())
   Window.focus("debrief")
 }
 
 fn start_over() {
-  take_step(work => work.start_over())
+  by_button(work => work.start_over())
   double_press.lead_to_title()
 }
 

@@ -80,7 +80,7 @@ pub fn Move.applied_to(self, take profile: Profile) -> Profile {
 }
 
 // Each knot is a slider with no track, so the browser sees to the mouse, fingers and keys.
-pub view Handles(profile: Profile, source: Source, on.move: Move, on.settle) {
+pub view Handles(profile: Profile, source: Source, on.move: Move) {
   for knot in 0..knot_count {
     speed: Int = profile.speeds[knot]
     <div class="handle {source.name}" style.top="{percent_down(F64(knot_depth(knot)))}%">
@@ -90,7 +90,6 @@ pub view Handles(profile: Profile, source: Source, on.move: Move, on.settle) {
         max={fastest}
         number={speed}
         on.slide={on.move(Move { knot, speed: value })}
-        on.settle={on.settle()}
       />
       <span class.before={percent_along(speed) > 70} style.left="{percent_along(speed)}%">
         "{speed}"

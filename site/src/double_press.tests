@@ -2,7 +2,7 @@
 import random
 import test_tabs { BrowserTab, css, role, wait }
 import ./controls { distance }
-import ./gestures { Hand, along, lift, press_at, put, scroll_until }
+import ./hands { Hand, along, lift, press_at, put, scroll_until }
 import ./opening { open_lesson, open_on_phone, open_site, reach_agreement }
 import ./reading { assumed_speeds, progress, scrolled }
 import ./tell { Answer }

@@ -1,7 +1,7 @@
 // Helpers for page tests, which open a fresh page and bring it to where a test begins.
 import test_tabs { BrowserTab, open_blank_tab, open_tab, role }
 import ./controls { distance, set_profile, set_profiles }
-import ./gestures { Hand, drag }
+import ./hands { Hand, drag }
 
 // Cable route's real profile, the one that's assumed at first, and that after `reach_agreement`.
 pub const real_cable_water = [1508, 1502, 1488, 1480, 1477, 1476]

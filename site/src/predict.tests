@@ -1,7 +1,7 @@
 import random
 import test_tabs { BrowserTab, css, role, wait }
 import ./curl { Curl }
-import ./gestures { scroll_until }
+import ./hands { scroll_until }
 import ./opening { open_lesson, open_on_phone }
 import ./ray { Point }
 import ./reading { corners, is_on_screen, marks, mouth_lift, progress, scrolled, soundings, tip }

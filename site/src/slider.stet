@@ -1,80 +1,63 @@
 // A slider that fingers can scroll past. The browser moves one as soon as it's touched, and goes on
-// moving it during a scroll. So this follows each touch of the page, from the first finger down to
-// the last finger up, and puts the numbers back if the browser cancels it, as it does to scroll.
+// moving it during a scroll. This passes its events to gesture.stet, which says what to do.
 import browser
 import page
+import ./gesture { Tracker }
 
-// The fingers that are down anywhere on the page, until their touch is canceled.
-var fingers = Set<Int>()
-var is_canceled = false
+var tracker = Tracker()
 
-// What each slider that this touch has moved was at before, by the slider's id.
-var before_touch = Map<Text, Int>()
+// In an `on.slide` handler, this is the number of the gesture that the move belongs to.
+pub fn gesture_number() -> Int { @tracker.number }
 
 task follow_touches {
-  // A finger that joins a scroll has no pointer events, so only this tells it from a new touch.
-  document.on_touchstart(event => {
-    if event.touches.size == event.changed_touches.size { @is_canceled = false }
-  }, passive: true)
-
   // A pen counts as a finger, since it scrolls as one does.
   document.on_pointerdown(event => {
-    if event.pointer_type != "mouse" { @fingers.add(event.pointer_id) }
+    if event.pointer_type != "mouse" { @tracker.hear(:finger_down(event.pointer_id)) }
   })
 
-  document.on_pointerup(event => { @fingers.swap_remove(event.pointer_id) })
-  document.on_pointercancel(_ => {
-    @is_canceled = true
-    @fingers.clear()
-  })
+  document.on_pointerup(event => @tracker.hear(:finger_up(event.pointer_id)))
+  document.on_pointercancel(_ => @tracker.hear(:cancel))
 
-  // A button that's pressed by a key or the mouse builds on what the fingers have done, and may
-  // give the sliders other numbers to stand for.
-  document.on_click(_ => @before_touch.clear(), capture: true)
+  // A finger that joins a scroll has no pointer events, so only this tells it from a new touch.
+  document.on_touchstart(event => {
+    if event.touches.size == event.changed_touches.size { @tracker.hear(:new_touch) }
+  }, passive: true)
+
+  document.on_click(_ => @tracker.keep_moves(), capture: true)
 }
 
-// `on.settle` is called when a touch, a drag or a key's move is over, perhaps more than once.
-pub view Slider(number: Int, on.slide: Int, on.settle, ...input) {
+pub view Slider(number: Int, on.slide: Int, ...input) {
   var id = page.uuid()
   var drawn: HTMLInputElement? = none
-  var has_finger = false
 
-  // A slider that was removed in the middle of a touch never saw it end.
-  task forget_touch { @before_touch.clear() }
+  task go_back {
+    run while @tracker.way_back(@id) is some(start)
 
-  task end_touch {
-    run while @fingers.is_empty() and @before_touch.has(@id)
-
-    if @before_touch.swap_remove(@id) is some(before) and @is_canceled { on.slide(before) }
-    settle()
+    on.slide(start)
+    @tracker.went_back(@id)
   }
 
   fn mount(field: HTMLInputElement) {
     @drawn = field
+    @tracker.slider_appeared()
 
     // These are passive, since otherwise a slider holds on to fingers that should scroll.
-    field.on_touchstart(_ => @has_finger = true, passive: true)
-    field.on_touchmove(_ => @has_finger = true, passive: true)
-    field.on_touchend(_ => @has_finger = false, passive: true)
-    field.on_touchcancel(_ => @has_finger = false, passive: true)
+    field.on_touchstart(_ => @tracker.finger_on(@id), passive: true)
+    field.on_touchmove(_ => @tracker.finger_on(@id), passive: true)
+    field.on_touchend(_ => @tracker.finger_off(@id), passive: true)
+    field.on_touchcancel(_ => @tracker.finger_off(@id), passive: true)
 
     // The browser would cancel a mouse's drag too, to drag any text that's selected around it.
     field.on_dragstart(event => event.prevent_default())
   }
 
   fn slide(to: Int) {
-    if @has_finger and @is_canceled {
+    if @tracker.accept_move(@id, number) {
+      on.slide(to)
+    } else if @drawn is some(field) {
       // The browser has already moved the thumb.
-      if @drawn is some(field) { field.value = "{number}" }
-      return
+      field.value = "{number}"
     }
-
-    if @has_finger and not @before_touch.has(@id) { @before_touch[@id] = number }
-    on.slide(to)
-  }
-
-  fn settle() {
-    if @before_touch.is_empty() { on.settle() }
   }
 
   <input
@@ -82,8 +65,8 @@ pub view Slider(number: Int, on.slide: Int, on.settle, ...input) {
     ...
     value={number}
     on.input={slide(value)}
-    on.change={settle()}
-    on.pointerup={settle()}
+    on.change={@tracker.release()}
+    on.pointerup={@tracker.release()}
     on.mount={mount(element)}
   />
 }

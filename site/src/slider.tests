@@ -1,7 +1,7 @@
 // A slider follows the mouse, a finger and the keys. Scrolls and cancels are in touch.tests.
 import test_tabs { css, open_blank_tab, open_tab }
 import ./controls { distance }
-import ./gestures { drag }
+import ./hands { drag }
 import ./opening { open_site }
 import ./reading { soundings }
 

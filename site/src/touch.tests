@@ -2,7 +2,7 @@
 import random
 import test_tabs { BrowserTab, css }
 import ./controls { handle }
-import ./gestures {
+import ./hands {
   Hand, Pixel, along, drag, hold, lift, put, scroll_until, slide, swipe_up_from, thumb_at,
 }
 import ./opening { old_profile, open_on_phone, open_site }

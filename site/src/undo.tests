@@ -1,7 +1,7 @@
 // Undo in lesson 3, as the trainee sees it.
 import test_tabs { BrowserTab, css, role }
 import ./controls { distance, handle }
-import ./gestures { Hand, drag, hold, lift, slide, thumb_at }
+import ./hands { Hand, drag, hold, lift, slide, thumb_at }
 import ./opening { agreeing, old_profile, open_site, reach_agreement }
 import ./reading { assumed_speeds, soundings, ticks, verdict }
 
