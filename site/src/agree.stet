@@ -13,6 +13,7 @@ import ./scene { Fan, Ground, Legend, Scene, Ship, Soundings, Water }
 import ./sites
 import ./slider { Slider }
 import ./sonar { Sea }
+import ./title { Title, lead_to_title }
 import ./verdict { Hint, Verdict }
 import ./wording { at_most }
 
@@ -49,13 +50,12 @@ fn by_button(change: fn(edit Job)) { change_job(none, change) }
 fn choose(number: Int) {
   @open_gesture = none
   @chosen = number
-  double_press.ignore_second_half()
 }
 
 pub view Agree(on.finish) {
   <div class="brief">
     <SitePicker/>
-    <h2 id="lesson-title" tabindex="-1">"Make the passes agree"</h2>
+    <Title>"Make the passes agree"</Title>
     <p>"You can't see the seabed, but you can survey it twice. {@current.site.story}"</p>
     <SpacingSlider/>
   </div>
@@ -108,9 +108,14 @@ view Undo() {
 }
 
 view SitePicker() {
+  fn pick(number: Int) {
+    choose(number)
+    double_press.ignore_second_half()
+  }
+
   <div class="segmented sites" role="group" aria-label="Site">
     for number, listed in @jobs key number {
-      <button aria-pressed={number == @chosen} on.click={choose(number)}>
+      <button aria-pressed={number == @chosen} on.click={pick(number)}>
         {listed.site.name}
         if listed.has_tick { <span class="success">"✓"</span> }
       </button>
@@ -209,12 +214,12 @@ fn give_up() {
 
 fn start_over() {
   by_button(work => work.start_over())
-  double_press.lead_to_title()
+  lead_to_title()
 }
 
 fn next_site() {
   choose(@chosen + 1)
-  double_press.lead_to_title()
+  lead_to_title()
 }
 
 view PracticeNote() {

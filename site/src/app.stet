@@ -10,6 +10,7 @@ import ./primer { Primer }
 import ./puzzle
 import ./sites
 import ./spot { Spot }
+import ./title { lead_to_title }
 
 // Only the view with lesson 3's two buttons ends a job, so no other can show the sea by ending a
 // job or a copy of one.
@@ -49,7 +50,7 @@ var lesson = Lesson.explore
 
 fn go_to(next: Lesson) {
   @lesson = next
-  double_press.lead_to_title()
+  lead_to_title()
 }
 
 fn pick(picked: Lesson) {

@@ -10,6 +10,7 @@ import ./result { Shape, Tally }
 import ./scene { Fan, Ground, Legend, LostKey, Scene, Ship, Soundings, Water }
 import ./sonar { Beam, Sea, beam_count }
 import ./swath { Swath }
+import ./title { Title }
 import ./waters { Season }
 
 var water = Season.spring.water
@@ -53,7 +54,7 @@ fn follow_click(event: PointerEvent) {
 
 pub view Explore(on.finish) {
   <div class="brief">
-    <h2 id="lesson-title" tabindex="-1">"This seabed is perfectly flat"</h2>
+    <Title>"This seabed is perfectly flat"</Title>
     <p>
       "Sound is faster in warm water, so sonar beams bend. The ship turns their echo times into "
       "depths, called soundings, with an outdated profile. "

@@ -1,20 +1,23 @@
 // The second lesson, in which the soundings stay hidden until the trainee has said how they'll
 // curl.
-import browser
 import ./chart { Chart }
 import ./curl { Curl }
 import ./double_press
 import ./drawing { reach }
 import ./fan
+import ./progress { Progress }
 import ./questions
 import ./quiz { Guess, Quiz }
 import ./result { Face, Shape, Tally }
 import ./scene { Fan, Ground, Legend, LostKey, Scene, Ship, Soundings, Water }
 import ./sonar { Sea, beam_count }
 import ./swath { Swath }
+import ./title { Title, lead_to_title }
+import ./viewport
 
 var round = Quiz(questions.first_round)
 
+live marks = List.filled_by(@round.questions.size, number => @round.guesses.get(number)?.is_right())
 live question = @round.question()
 live sea = Sea { water: @question.water }
 live readings = sonar.ping(@sea, 0)
@@ -22,8 +25,8 @@ live swath = Swath(@readings, @question.assumed)
 
 pub view Predict(on.finish) {
   <div class="brief">
-    <Progress/>
-    <h2 id="lesson-title" tabindex="-1">{@question.title}</h2>
+    <Progress marks={@marks}>"Water {@round.position + 1} of {@round.questions.size}"</Progress>
+    <Title>{@question.title}</Title>
     <p>{@question.story}</p>
   </div>
   <div class="stage chart-first">
@@ -35,18 +38,6 @@ pub view Predict(on.finish) {
     if @round.is_over() {
       <button on.click={on.finish()}>"Next: match two passes"</button>
     }
-  </div>
-}
-
-view Progress() {
-  <div class="progress">
-    <span>"Water {@round.position + 1} of {@round.questions.size}"</span>
-    <div aria-hidden="true">
-      for number in 0..@round.questions.size {
-        guess = @round.guesses.get(number)
-        <i class.right={guess?.is_right() == true} class.wrong={guess?.is_right() == false}></i>
-      }
-    </div>
   </div>
 }
 
@@ -109,25 +100,14 @@ fn predict(shape: Curl) {
   show_curl()
 }
 
-// A dot's box doesn't include its radius, which is at most this many pixels.
-const dot_radius = 3.5
-
-fn is_in_view(selector: Str, margin: F64 = 0.0) -> Bool {
-  box = document.element(selector).get_bounding_client_rect()
-  box.top >= margin and box.bottom + margin <= F64(Window.size().1)
-}
-
 action show_curl() {
   restart if running
 
   await next_draw()
-  document.element("#go-on").focus(prevent_scroll: true)
-  if is_in_view(".soundings", margin: dot_radius) and is_in_view(".shape h3") { return }
-
-  // Where they don't all fit, the later ones win.
-  for selector in ["#go-on", ".scene", ".shape"] {
-    document.element(selector).scroll_into_view(block: :nearest)
-  }
+  viewport.focus_without_scrolling("#go-on")
+  shows_dots = viewport.shows(".soundings", margin: scene.dot_radius)
+  if shows_dots and viewport.shows(".shape h3") { return }
+  viewport.scroll_to(["#go-on", ".scene", ".shape"])
 }
 
 fn go_on() {
@@ -137,7 +117,7 @@ fn go_on() {
     @round.advance()
   }
 
-  double_press.lead_to_title()
+  lead_to_title()
 }
 
 view Feedback(guess: Guess) {

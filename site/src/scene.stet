@@ -114,6 +114,10 @@ pub view Fan(tracks: List<Track>, ...g) {
   </g>
 }
 
+// A sounding's box doesn't include its dot's radius, which is at most this many pixels. That's half
+// of the widest stroke that stage.css gives `.sounding`. Lessons 3 and 4 have sizes of their own.
+pub const dot_radius = 3.5
+
 pub view Soundings(swath: Swath, ...g) {
   <g class="soundings" ...>
     for found in swath.soundings() { <path class="sounding" d={drawing.dot(found.point)}/> }

@@ -5,12 +5,14 @@ import ./deal { RoundNumber }
 import ./double_press
 import ./fault { Truth }
 import ./finding
+import ./progress { Progress }
 import ./puzzle { Reply }
 import ./result { Tally }
 import ./round_picker { RoundPicker }
 import ./summary { Replies }
 import ./survey { Line }
 import ./tell { Answer }
+import ./title { Title, lead_to_title }
 import ./zoom
 
 var work = Course()
@@ -34,7 +36,13 @@ pub view Spot() {
       current={@work.number}
       on.open={open_round(value)}
     />
-    <Progress/>
+    <Progress marks={@round.puzzles.map(listed => listed.reply?.is_right())}>
+      if @round.shows_summary {
+        "All answered"
+      } else {
+        "Survey {@round.position + 1} of {@round.puzzles.size}"
+      }
+    </Progress>
     if @round.shows_summary { <Score/> } else { <Question/> }
   </div>
   if @round.shows_summary {
@@ -56,7 +64,7 @@ pub view Spot() {
 }
 
 view Question() {
-  <h2 id="lesson-title" tabindex="-1">"What's wrong, if anything?"</h2>
+  <Title>"What's wrong, if anything?"</Title>
 
   // On a phone this is above the picture, so she goes on from it to the seabed and the switch.
   if @asked.reply is some(reply) and @revealed is some(truth) {
@@ -67,7 +75,7 @@ view Question() {
 }
 
 view Score() {
-  <h2 id="lesson-title" tabindex="-1">"Summary of round {@work.number}"</h2>
+  <Title>"Summary of round {@work.number}"</Title>
   <p>
     "You got {@round.score()} of {@round.puzzles.size} right, {@round.right_with_help()} with help."
   </p>
@@ -83,24 +91,6 @@ view WayOn() {
       if @round.is_over() { "See the summary" } else { "Next survey" }
     </button>
   }
-}
-
-view Progress() {
-  <div class="progress">
-    <span>
-      if @round.shows_summary {
-        "All answered"
-      } else {
-        "Survey {@round.position + 1} of {@round.puzzles.size}"
-      }
-    </span>
-    <div aria-hidden="true">
-      for number, listed in @round.puzzles key number {
-        is_right = listed.reply?.is_right()
-        <i class.right={is_right == true} class.wrong={is_right == false}></i>
-      }
-    </div>
-  </div>
 }
 
 view Stage() {
@@ -153,17 +143,17 @@ fn show_gaps() {
 
 fn go_on() {
   @work.go_on()
-  double_press.lead_to_title()
+  lead_to_title()
 }
 
 fn open_round(number: RoundNumber) {
   @work.open(number)
-  double_press.lead_to_title()
+  lead_to_title()
 }
 
 fn look_again(position: Position) {
   @work.look_again(position)
-  double_press.lead_to_title()
+  lead_to_title()
 }
 
 view Options() {

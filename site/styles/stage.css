@@ -151,6 +151,7 @@
 
 .beam { stroke: var(--ink, var(--real)); stroke-opacity: 0.33 }
 .beam.lost { stroke: var(--lost); stroke-opacity: 1; stroke-width: 1.5; stroke-dasharray: 2 4 }
+/* `dot_radius` in scene.stet is half of the widest of these, so change the two together. */
 .sounding { stroke: var(--ink, var(--assumed)); stroke-width: clamp(3px, 0.5vw, 7px) }
 .wavefront { stroke: var(--ink, white); stroke-width: 2; opacity: 0 }
 
