@@ -1,10 +1,4 @@
-.progress { display: flex; align-items: center; justify-content: space-between; color: var(--muted-foreground) }
-.progress div { display: flex; gap: 0.3rem }
-.progress i { display: grid; place-items: center; width: 1.1rem; height: 1.1rem; border-radius: 50%; background: var(--secondary); color: var(--night); font: bold 0.7rem/1 var(--font-sans) }
-.progress .right { background: var(--success) }
-.progress .right::before { content: "✓" }
-.progress .wrong { background: var(--destructive) }
-.progress .wrong::before { content: "×" }
+/* Lesson 2 alone. */
 
 .options { display: grid; grid-template-columns: repeat(3, 1fr); gap: 0.5rem }
 .options button { display: grid; gap: 0.1rem; justify-items: center; height: auto; padding: 0.8rem 0.3rem }

@@ -1,6 +1,7 @@
+/* Lesson 4 alone. */
+
 /* The picture spans 35 m of depth at most, so at this height 1 m is at least 10 pixels. */
 .three-passes { --plot-height: clamp(22rem, 100vh - 28rem, 34rem); grid-template-columns: minmax(0, 1fr) }
-.middle-pass { --ink: #c08cff }
 
 .three-passes .scene { grid-template-rows: 5.5rem var(--plot-height) 1.75rem }
 .three-passes .scene .plot { background: #0a2540 }
@@ -53,8 +54,9 @@
 .overlap p { order: -2; padding: 0.4rem 0.75rem; font-size: 0.8rem }
 .overlap .number { white-space: nowrap }
 
-/* The bars fill much of the chart's width, so the labels get rows of their own. */
-.stage .overlap .gap-chart { min-height: 7rem }
+/* The bars fill much of the chart's width, so the labels get rows of their own. So it keeps its
+   height on a phone, where narrow.css shortens lesson 3's. */
+.overlap .gap-chart { min-height: 7rem }
 .overlap .gap-chart > svg:first-child { top: 1.5rem; height: calc(100% - 3rem) }
 
 .tallies {

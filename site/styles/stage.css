@@ -19,8 +19,9 @@
 .plot, .axis { position: relative }
 .plot > svg:first-child { position: absolute; inset: 0; width: 100%; height: 100% }
 
-/* The pictures are stretched to fit, but their lines keep their width. */
-.plot > svg:first-child path {
+/* The pictures are stretched to fit, but their lines keep their width. `:where` lets a plain class
+   override these, as the two filled shapes do. */
+:where(.plot > svg:first-child) path {
   fill: none;
   stroke-linecap: round;
   stroke-linejoin: round;
@@ -65,7 +66,7 @@
 .rule { stroke: var(--edge) }
 .profile { stroke: var(--ink); stroke-width: 2.5 }
 .profile.assumed { stroke-dasharray: 5 6 }
-.stage .chart .plot svg .difference { fill: var(--assumed); fill-opacity: 0.1 }
+.difference { fill: var(--assumed); fill-opacity: 0.1 }
 
 .temperatures {
   position: absolute;
@@ -136,7 +137,7 @@
 
 .sky { background: linear-gradient(#16304d, #5b7f9e 80%, #a9b7b8) }
 .water { shape-rendering: crispEdges }
-.stage .scene .plot svg .ground { fill: url(#sediment) }
+.ground { fill: url(#sediment) }
 .seabed { stroke: var(--sand); stroke-width: 2 }
 
 .depth-mark { position: absolute; left: 0.5rem; translate: 0 -100%; color: #ffffffc0; pointer-events: none }
@@ -181,11 +182,6 @@
 .lost-key { --ink: var(--lost) }
 .key.lost-key::before { border-top-style: dashed }
 .key.dots::before { margin-bottom: 0.1rem; border-top: 4px dotted }
-
-.pickable { cursor: pointer }
-.followed path { stroke: var(--ink); stroke-width: 2 }
-.followed .assumed { stroke-dasharray: 5 6 }
-.followed .ring { stroke: var(--assumed); stroke-opacity: 0.35; stroke-width: 20 }
 
 /* Color is what tells the lines and dots apart, so pictures and their keys keep it in any theme. */
 @media (forced-colors: active) {
